@@ -1,0 +1,2 @@
+# dots
+Recovers open and closed curves from an unordered scatter of points.
