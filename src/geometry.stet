@@ -1,0 +1,96 @@
+// Points in the plane, and the lengths, angles and sides between them.
+
+import big
+
+pub data Point { x: F64, y: F64 }
+
+pub fn Point.is_finite(self) -> Bool { @x.is_finite() and @y.is_finite() }
+
+// Orders points by x and then by y. Along any one line, that's the order in which they lie.
+pub fn Point.is_before(self, other: Point) -> Bool {
+  @x < other.x or (@x == other.x and @y < other.y)
+}
+
+pub fn distance(a: Point, b: Point) -> F64 { length((a.x - b.x).abs(), (a.y - b.y).abs()) }
+
+pub fn length(dx: F64, dy: F64) -> F64 {
+  square = dx * dx + dy * dy
+
+  // hypot is slower, so it's kept for squares that would overflow or lose their digits.
+  if 1e-280 < square < 1e280 { square.sqrt() } else { dx.hypot(dy) }
+}
+
+// Returns the direction from one point to another, from -180 to 180 degrees.
+pub fn bearing(from: Point, to: Point) -> F64 { (to.y - from.y).atan2(to.x - from.x).to_degrees() }
+
+// Returns how far a path turns at a point that has neighbors on these two bearings. It's 0 degrees
+// if the path goes straight on, and 180 if it doubles back.
+pub fn turn_between(first: F64, second: F64) -> F64 { (180.0 - (first - second).abs()).abs() }
+
+pub fn turn(from: Point, at: Point, to: Point) -> F64 {
+  turn_between(bearing(at, from), bearing(at, to))
+}
+
+// Returns 1 if `point` is left of the line from a to b, -1 if it's right of it, and 0 if it's on
+// it. The answer is exact for any finite points.
+pub fn side(a: Point, b: Point, point: Point) -> Int {
+  estimate = clear_side(a, b, point)
+  if estimate != 0 { estimate } else { exact_side(a, b, point) }
+}
+
+// Like `side`, but also returns 0 if rounding leaves the answer in doubt.
+pub fn clear_side(a: Point, b: Point, point: Point) -> Int {
+  left = (b.x - a.x) * (point.y - a.y)
+  right = (b.y - a.y) * (point.x - a.x)
+
+  // The first term covers Shewchuk's bound on the rounding, and the second covers underflow. After
+  // an overflow, neither comparison holds.
+  error = 4e-16 * (left.abs() + right.abs()) + 1e-300
+  if left - right > error { 1 } else if right - left > error { -1 } else { 0 }
+}
+
+fn exact_side(a: Point, b: Point, point: Point) -> Int {
+  left = exact_difference(b.x, a.x).times(exact_difference(point.y, a.y))
+  right = exact_difference(b.y, a.y).times(exact_difference(point.x, a.x))
+  left.minus(right).digits.sign()
+}
+
+// The number digits * 2^exponent.
+type Unrounded { digits: big.Integer, exponent: Int }
+
+fn Unrounded.new(number: F64) -> Unrounded {
+  (fraction, exponent) = number.frexp()
+  digits = fraction.ldexp(53).to_int() else panic("coordinates are finite")
+  Unrounded { digits: big.Integer.from_int(digits), exponent: exponent - 53 }
+}
+
+fn exact_difference(a: F64, b: F64) -> Unrounded { Unrounded(a).minus(Unrounded(b)) }
+
+fn Unrounded.minus(self, other: Unrounded) -> Unrounded {
+  exponent = min(@exponent, other.exponent)
+  digits = @digits.shl(@exponent - exponent).sub(other.digits.shl(other.exponent - exponent))
+  Unrounded { digits, exponent }
+}
+
+fn Unrounded.times(self, other: Unrounded) -> Unrounded {
+  Unrounded { digits: @digits.mul(other.digits), exponent: @exponent + other.exponent }
+}
+
+// The straight stretch between two different points. `start` is before `end`.
+pub type Segment { pub readonly start: Point, pub readonly end: Point }
+
+pub fn Segment.new(a: Point, b: Point) -> Segment {
+  if a.is_before(b) { Segment { start: a, end: b } } else { Segment { start: b, end: a } }
+}
+
+// Returns true if the two have any point in common, other than an end of both.
+pub fn Segment.crosses(self, other: Segment) -> Bool {
+  if not (@start.is_before(other.end) and other.start.is_before(@end)) { return false }
+  if @start == other.start { return side(@start, @end, other.end) == 0 }
+  if @end == other.end { return side(@start, @end, other.start) == 0 }
+  @meets_line_of(other) and other.meets_line_of(self)
+}
+
+fn Segment.meets_line_of(self, other: Segment) -> Bool {
+  side(other.start, other.end, @start) * side(other.start, other.end, @end) <= 0
+}

@@ -1,0 +1,53 @@
+import ./plain { Cell, Pixel }
+
+fn at(x: F64, y: F64) -> Point { Point { x, y } }
+
+test "a distance is right at any scale" {
+  scale = 1.0.ldexp(each(-1070, -600, 0, 600, 1020))
+  expect distance(at(0.0, 4.0 * scale), at(3.0 * scale, 0.0)) == 5.0 * scale
+}
+
+test "a turn runs from 0 for straight on to 180 for straight back" {
+  (x, y, degrees) = each((1.0, 0.0, 0.0), (1.0, 1.0, 45.0), (0.0, -1.0, 90.0), (-2.0, 0.0, 180.0))
+  expect turn(at(-1.0, 0.0), at(0.0, 0.0), at(x, y)).is_near(degrees, 1e-12)
+  expect turn(at(x, y), at(0.0, 0.0), at(-1.0, 0.0)).is_near(degrees, 1e-12)
+}
+
+test "a side is exact for points within a few roundings of the line" {
+  step = 1.0.ldexp(-53)
+  for i in 0..32 {
+    for j in 0..32 {
+      near = at(0.5 + F64(i) * step, 0.5 + F64(j) * step)
+      expect side(near, at(12.0, 12.0), at(24.0, 24.0)) == (j - i).sign()
+    }
+  }
+}
+
+test "a side is exact where huge and tiny numbers meet" {
+  huge = F64.max_value()
+  expect side(at(-huge, -huge), at(huge, huge), at(0.0, 1.0.ldexp(-1074))) == 1
+  expect side(at(-huge, -huge), at(huge, huge), at(1.0.ldexp(-1074), 0.0)) == -1
+  expect side(at(-huge, -huge), at(huge, huge), at(1e-300, 1e-300)) == 0
+}
+
+test "a side agrees with whole numbers at any scale" (a: Cell, b: Cell, c: Cell) {
+  for exponent in [-1074, -530, 0, 512, 1020] {
+    found = side(scaled(a, exponent), scaled(b, exponent), scaled(c, exponent))
+    expect found == plain.signed_area(a.pixel(), b.pixel(), c.pixel()).sign()
+  }
+}
+
+fn scaled(cell: Cell, exponent: Int) -> Point {
+  at(F64(cell.x).ldexp(exponent), F64(cell.y).ldexp(exponent))
+}
+
+test "every two segments on a small grid cross just when whole numbers say so" {
+  pixels = List.filled_by(12, i => Pixel { x: i % 3, y: i / 3 })
+  pairs = pixels.flat_map(a => pixels.filter(b => b != a).map(b => (a, b)))
+  for (a, b) in pairs {
+    for (c, d) in pairs {
+      crosses = Segment(a.point(), b.point()).crosses(Segment(c.point(), d.point()))
+      expect crosses == plain.segments_cross(a, b, c, d)
+    }
+  }
+}
