@@ -1,0 +1,76 @@
+// Upright rectangles, and quick tests that let a search pass over all that's in one.
+
+import ./geometry { Point, Segment }
+
+// `low` has the least x and y, and `high` has the greatest.
+pub data Bounds { low: Point, high: Point }
+
+pub fn Bounds.around(a: Point, b: Point) -> Bounds {
+  Bounds { low: a, high: a }.union(Bounds { low: b, high: b })
+}
+
+pub fn Bounds.union(self, other: Bounds) -> Bounds {
+  Bounds {
+    low: Point { x: min(@low.x, other.low.x), y: min(@low.y, other.low.y) },
+    high: Point { x: max(@high.x, other.high.x), y: max(@high.y, other.high.y) },
+  }
+}
+
+pub fn Bounds.is_wide(self) -> Bool { @high.x - @low.x >= @high.y - @low.y }
+
+pub fn Bounds.distance_to(self, point: Point) -> F64 {
+  dx = max(max(@low.x - point.x, point.x - @high.x), 0.0)
+  dy = max(max(@low.y - point.y, point.y - @high.y), 0.0)
+  geometry.length(dx, dy)
+}
+
+// Returns false only if the segment misses the rectangle.
+pub fn Bounds.may_meet(self, segment: Segment) -> Bool {
+  (start, end) = (segment.start, segment.end)
+  if end.x < @low.x or @high.x < start.x { return false }
+  if max(start.y, end.y) < @low.y or @high.y < min(start.y, end.y) { return false }
+
+  // A long, slanting segment misses most of its own rectangle, so try its line too.
+  (top_x, bottom_x) = if start.y < end.y { (@low.x, @high.x) } else { (@high.x, @low.x) }
+  geometry.clear_side(start, end, Point { x: top_x, y: @high.y }) >= 0
+    and geometry.clear_side(start, end, Point { x: bottom_x, y: @low.y }) <= 0
+}
+
+// The region in which a path can go on from `apex` without turning too far. The three directions
+// point into it: one along its middle, and one square to each of its edges.
+pub type Cone { apex: Point, half_angle: F64, ahead: Point, from_left: Point, from_right: Point }
+
+// A cone is made this many degrees wider, so that rounding can't leave out a point on its edge.
+const cone_margin = 1e-6
+
+pub fn Cone.new(from: Point, apex: Point, max_turn: F64) -> Cone {
+  heading = geometry.bearing(from, apex)
+  half_angle = max_turn + cone_margin
+  Cone {
+    apex,
+    half_angle,
+    ahead: direction(heading),
+    from_left: direction(heading + half_angle - 90.0),
+    from_right: direction(heading - half_angle + 90.0),
+  }
+}
+
+fn direction(bearing: F64) -> Point {
+  Point { x: bearing.to_radians().cos(), y: bearing.to_radians().sin() }
+}
+
+// Returns false only if no point of the rectangle is in the cone.
+pub fn Cone.may_meet(self, bounds: Bounds) -> Bool {
+  if @half_angle >= 180.0 { return true }
+  is_past_left = @is_behind(bounds, @from_left)
+  is_past_right = @is_behind(bounds, @from_right)
+  if @half_angle > 90.0 { return not (is_past_left and is_past_right) }
+  not (is_past_left or is_past_right or @is_behind(bounds, @ahead))
+}
+
+// Whether all of the rectangle is behind someone who stands at the apex and faces this way.
+fn Cone.is_behind(self, bounds: Bounds, facing: Point) -> Bool {
+  x = if facing.x > 0.0 { bounds.high.x } else { bounds.low.x }
+  y = if facing.y > 0.0 { bounds.high.y } else { bounds.low.y }
+  facing.x * (x - @apex.x) + facing.y * (y - @apex.y) < 0.0
+}

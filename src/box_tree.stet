@@ -1,0 +1,116 @@
+// A fixed set of rectangles, arranged so that a search looks at few of them. Each node splits its
+// rectangles in half by count, so the tree is balanced however they're spread.
+
+import arrays
+import ./bounds { Bounds }
+import ./geometry { Point }
+
+const leaf_size = 8
+
+pub data Entry { id: Int, bounds: Bounds }
+
+// A node holds entries[start..end]. If it has children, the first is the next node.
+type Node { bounds: Bounds, start: Int, end: Int, second_child: Int = 0 }
+
+fn Node.is_leaf(self) -> Bool { @end - @start <= leaf_size }
+
+pub type BoxTree { entries: List<Entry>, nodes: List<Node> }
+
+pub fn BoxTree.new(take entries: List<Entry>) -> BoxTree {
+  var tree = BoxTree { entries, nodes: [] }
+  if not tree.entries.is_empty() { tree.add_node(0, tree.entries.size) }
+  tree
+}
+
+fn BoxTree.add_node(edit self, start: Int, end: Int) {
+  var bounds = @entries[start].bounds
+  for entry in @entries[start..end] { bounds = bounds.union(entry.bounds) }
+
+  index = @nodes.size
+  @nodes.push(Node { bounds, start, end })
+  if @nodes[index].is_leaf() { return }
+
+  is_wide = bounds.is_wide()
+  @entries[start..end].sort_by(entry => if is_wide {
+    entry.bounds.low.x
+  } else {
+    entry.bounds.low.y
+  })
+
+  middle = start + (end - start) / 2
+  @add_node(start, middle)
+  @nodes[index].second_child = @nodes.size
+  @add_node(middle, end)
+}
+
+// Visits each entry whose rectangle passes `may_hold`. A rectangle has to pass if one that's inside
+// it would.
+pub fn BoxTree.each(self, may_hold: fn(Bounds) -> Bool, visit: fn(Int)) {
+  if not @nodes.is_empty() { @each_under(0, may_hold, visit) }
+}
+
+fn BoxTree.each_under(self, index: Int, may_hold: fn(Bounds) -> Bool, visit: fn(Int)) {
+  node = @nodes[index]
+  if not may_hold(node.bounds) { return }
+  if node.is_leaf() {
+    for entry in @entries[node.start..node.end] {
+      if may_hold(entry.bounds) { visit(entry.id) }
+    }
+  } else {
+    @each_under(index + 1, may_hold, visit)
+    @each_under(node.second_child, may_hold, visit)
+  }
+}
+
+// The nearest entries that a search has found so far, which are all `distance` away.
+type Nearest { from: Point, distance: F64, ids: List<Int> = [] }
+
+// Returns the nearest entry that `accepts` takes, and any that tie with it, in order of their ids.
+// It looks no farther than `reach`, and passes over the rectangles that fail `may_hold`.
+pub fn BoxTree.nearest(
+  self,
+  from: Point,
+  reach: F64,
+  may_hold: fn(Bounds) -> Bool,
+  accepts: fn(Int) -> Bool,
+) -> List<Int> {
+  var nearest = Nearest { from, distance: reach }
+  if not @nodes.is_empty() { @search_under(0, edit nearest, may_hold, accepts) }
+  nearest.ids.sort()
+  nearest.ids
+}
+
+fn BoxTree.search_under(
+  self,
+  index: Int,
+  edit nearest: Nearest,
+  may_hold: fn(Bounds) -> Bool,
+  accepts: fn(Int) -> Bool,
+) {
+  node = @nodes[index]
+  if not may_hold(node.bounds) { return }
+  if node.is_leaf() {
+    for entry in @entries[node.start..node.end] {
+      distance = entry.bounds.distance_to(nearest.from)
+      if distance <= nearest.distance and may_hold(entry.bounds) and accepts(entry.id) {
+        if distance < nearest.distance { nearest.ids.clear() }
+        nearest.distance = distance
+        nearest.ids.push(entry.id)
+      }
+    }
+
+    return
+  }
+
+  // The nearer child goes first, since what it finds often rules out the other.
+  var children = [index + 1, node.second_child]
+  var distances = arrays.map(children, child => @nodes[child].bounds.distance_to(nearest.from))
+  if distances[1] < distances[0] {
+    children.reverse()
+    distances.reverse()
+  }
+
+  for i, child in children {
+    if distances[i] <= nearest.distance { @search_under(child, edit nearest, may_hold, accepts) }
+  }
+}

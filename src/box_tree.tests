@@ -1,0 +1,70 @@
+import random
+import ./bounds { Cone }
+import ./geometry { Segment }
+import ./plain { Pixel }
+
+fn random_pixels(edit rng: random.Rng, count: Size) -> List<Pixel> {
+  List.filled_by(count, _ => Pixel { x: rng.below(30), y: rng.below(30) })
+}
+
+fn tree_of(boxes: [Bounds]) -> BoxTree {
+  BoxTree(List.filled_by(boxes.size, id => Entry { id, bounds: boxes[id] }))
+}
+
+// Returns those of `ids` that are nearest to `from`, by trying them all.
+fn scan(pixels: [Pixel], ids: [Int], from: Pixel) -> List<Int> {
+  least = ids.map(id => plain.squared_distance(from, pixels[id])).min()
+  ids.filter(id => plain.squared_distance(from, pixels[id]) == least)
+}
+
+test "a search finds all the nearest points in reach" (seed: u32, count: u8, reach: u8) {
+  var rng = random.new(seed)
+  pixels = random_pixels(edit rng, count)
+  tree = tree_of(pixels.map(pixel => Bounds.around(pixel.point(), pixel.point())))
+  for from in random_pixels(edit rng, 5) {
+    wanted = List
+      .filled_by(count, id => id)
+      .filter(id => id % 3 != 0 and plain.squared_distance(from, pixels[id]) <= Int(reach).pow(2))
+
+    found = tree.nearest(from.point(), F64(reach), _ => true, id => id % 3 != 0)
+    expect found == scan(pixels, wanted, from)
+  }
+}
+
+test "a cone hides no point that's within its turn" (seed: u32) {
+  var rng = random.new(seed)
+  pixels = random_pixels(edit rng, 150)
+  tree = tree_of(pixels.map(pixel => Bounds.around(pixel.point(), pixel.point())))
+  apex = Pixel { x: 15, y: 15 }
+  from = Pixel { x: 15 + rng.between(1, 3) * (2 * rng.below(2) - 1), y: rng.between(12, 18) }
+  for max_turn in [0.0, 10.0, 45.0, 90.0, 135.0, 179.0, 180.0] {
+    wanted = List.filled_by(pixels.size, id => id).filter(id => {
+      geometry.turn(from.point(), apex.point(), pixels[id].point()) <= max_turn + 1e-9
+        and pixels[id] != apex
+    })
+
+    cone = Cone(from.point(), apex.point(), max_turn)
+    var seen = Set<Int>()
+    tree.each(bounds => cone.may_meet(bounds), id => { _ = seen.add(id) })
+    expect wanted.all(id => seen.has(id))
+
+    found = tree.nearest(apex.point(), 99.0, bounds => cone.may_meet(bounds), id => wanted.has(id))
+    expect found == scan(pixels, wanted, apex)
+  }
+}
+
+test "a walk along a segment visits every segment that it crosses" (seed: u32) {
+  var rng = random.new(seed)
+  pairs = random_pixels(edit rng, 100)
+    .map(a => (a, Pixel { x: a.x + rng.between(-4, 4), y: a.y + rng.between(-4, 4) }))
+    .filter(((a, b)) => a != b)
+
+  tree = tree_of(pairs.map(((a, b)) => Bounds.around(a.point(), b.point())))
+  for (a, b) in pairs.first_items(20) {
+    var seen = Set<Int>()
+    tree.each(bounds => bounds.may_meet(Segment(a.point(), b.point())), id => { _ = seen.add(id) })
+    for id, (c, d) in pairs {
+      if plain.segments_cross(a, b, c, d) { expect seen.has(id) }
+    }
+  }
+}
