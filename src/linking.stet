@@ -1,0 +1,25 @@
+// Decides which of the proposed links are made.
+
+import ./crossings { Crossings }
+import ./geometry { Point }
+import ./limits { Limits }
+import ./links { Links, Pair }
+import ./proposals
+
+pub fn link(take dots: List<Point>, limits: Limits) -> Links {
+  var links = Links(dots, limits)
+  ranked = proposals.gather(links).sorted_by(each => (not each.is_mutual, links.length(each.pair)))
+  settle(edit links, ranked.map(proposal => proposal.pair))
+  links
+}
+
+// Makes each link in turn, unless it conflicts with one that's been made.
+fn settle(edit links: Links, pairs: [Pair]) {
+  var crossed = Crossings(pairs.map(pair => links.segment(pair)))
+  for id, pair in pairs {
+    if links.fits_both_ends(pair.low, pair.high) and not crossed.has(id) {
+      links.add(pair)
+      crossed.mark(links.segment(pair))
+    }
+  }
+}
