@@ -1,7 +1,7 @@
 import random
 import ./bounds { Cone }
 import ./geometry { Segment }
-import ./plain { Pixel }
+import /tests/plain { Pixel }
 
 fn random_pixels(edit rng: random.Rng, count: Size) -> List<Pixel> {
   List.filled_by(count, _ => Pixel { x: rng.below(30), y: rng.below(30) })

@@ -1,4 +1,4 @@
-import ./plain { Cell, Pixel }
+import /tests/plain { Cell, Pixel }
 
 fn at(x: F64, y: F64) -> Point { Point { x, y } }
 

@@ -1,6 +1,6 @@
 // Slow, obvious geometry on whole numbers, which the tests compare the real code with.
 
-import ./geometry { Point }
+import /src/geometry { Point }
 
 pub data Pixel { x: Int, y: Int }
 

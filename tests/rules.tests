@@ -1,0 +1,121 @@
+// Checks the rules in NOTES.md on scatters that are full of ties, repeats and points in line. The
+// checks use whole numbers, and share no geometry with the package.
+
+import dots { Curves, Limits }
+import math { pi }
+import random
+import ./plain { Cell, Pixel }
+
+const gaps: List<Int> = [1, 2, 5, 1000]
+const turns: List<Int> = [0, 30, 45, 60, 90, 135, 180]
+
+fn join(pixels: [Pixel], gap: Int, turn: Int, scale: F64 = 1.0) -> Curves<Pixel> {
+  limits = Limits { max_gap: F64(gap) * scale, max_turn_degrees: F64(turn) }
+  dots.join(
+    pixels,
+    pixel => dots.Point { x: F64(pixel.x) * scale, y: F64(pixel.y) * scale },
+    limits,
+  )
+}
+
+fn links_of(curves: Curves<Pixel>) -> List<(Pixel, Pixel)> {
+  routes = curves.chains + curves.loops.map(ring => ring + [ring[0]])
+  routes.flat_map(route => List.filled_by(route.size - 1, i => (route[i], route[i + 1])))
+}
+
+fn expect_each_point_once(pixels: [Pixel], curves: Curves<Pixel>) {
+  placed = curves.chains.flatten() + curves.loops.flatten() + curves.strays
+  expect Set.of(placed) == Set.of(pixels) and placed.size == Set.of(pixels).size
+  expect placed.size + curves.duplicates.size == pixels.size
+  expect curves.duplicates.all(each => each.point == each.original)
+  expect curves.chains.all(chain => chain.size >= 2) and curves.loops.all(ring => ring.size >= 3)
+}
+
+fn expect_sound_links(curves: Curves<Pixel>, gap: Int) {
+  links = links_of(curves)
+  for i, (a, b) in links {
+    expect plain.squared_distance(a, b) <= gap * gap
+    for (c, d) in links[..i] { expect not plain.segments_cross(a, b, c, d) }
+  }
+}
+
+fn expect_gentle_turns(curves: Curves<Pixel>, turn: Int) {
+  for route in curves.chains + curves.loops.map(ring => ring + ring[..2]) {
+    for i in 2..route.size {
+      (a, b, c) = (route[i - 2], route[i - 1], route[i])
+      along = (b.x - a.x) * (c.x - b.x) + (b.y - a.y) * (c.y - b.y)
+      lengths = F64(plain.squared_distance(a, b) * plain.squared_distance(b, c)).sqrt()
+      expect F64(along) / lengths >= (F64(turn) * pi / 180.0).cos() - 1e-12
+    }
+  }
+}
+
+fn expect_standard_order(curves: Curves<Pixel>) {
+  expect curves.chains.all(chain => place(chain[0]) < place(chain[chain.size - 1]))
+  expect curves.chains.map(chain => place(chain[0])).is_sorted()
+  expect curves.loops.map(ring => place(ring[0])).is_sorted()
+    and curves.strays.map(place).is_sorted()
+  for ring in curves.loops {
+    expect ring.map(place).min() == place(ring[0])
+
+    areas = List.filled_by(ring.size - 1, i => plain.signed_area(ring[0], ring[i], ring[i + 1]))
+    expect areas.sum() > 0
+  }
+}
+
+fn place(pixel: Pixel) -> (Int, Int) { (pixel.x, pixel.y) }
+
+fn expect_rules(pixels: [Pixel], seed: u32, scale: F64 = 1.0) {
+  var rng = random.new(seed)
+  (gap, turn) = (gaps[rng.below(gaps.size)], turns[rng.below(turns.size)])
+  curves = join(pixels, gap, turn, scale)
+  expect_each_point_once(pixels, curves)
+  expect_sound_links(curves, gap)
+  expect_gentle_turns(curves, turn)
+  expect_standard_order(curves)
+
+  var shuffled = copy pixels
+  rng.shuffle(edit shuffled)
+  expect join(shuffled, gap, turn, scale) == curves
+}
+
+fn scatter(seed: u32, count: Size) -> List<Pixel> {
+  var rng = random.stream(seed, 1)
+  (width, height) = (rng.between(1, 40), rng.between(1, 40))
+  List.filled_by(count, _ => Pixel { x: rng.below(width) - 9, y: rng.below(height) - 9 })
+}
+
+test "the rules hold on a small grid" (cells: List<Cell>, seed: u32) {
+  expect_rules(cells.map(cell => cell.pixel()), seed)
+}
+
+test "the rules hold on larger scatters" (seed: u32) { expect_rules(scatter(seed, 150), seed) }
+
+test "the rules hold for huge and tiny coordinates" (seed: u32) {
+  for exponent in [-1000, -520, 520, 1019] {
+    expect_rules(scatter(seed, 25), seed, 1.0.ldexp(exponent))
+  }
+}
+
+test "the rules hold for every set of points on a 3 by 3 grid" {
+  for chosen in 0..512 {
+    pixels = List
+      .filled_by(9, i => i)
+      .filter(i => (chosen >> i) & 1 == 1)
+      .map(i => Pixel { x: i / 3, y: i % 3 })
+    for seed in 0..4 { expect_rules(pixels, u32(4 * chosen + seed)) }
+  }
+}
+
+test "any numbers are either refused or all placed" (points: List<dots.Point>, limits: Limits) {
+  curves = dots.join_indexes(points, limits) catch _ {
+    expect points.any(point => not (point.x.is_finite() and point.y.is_finite()))
+      or not (limits.max_gap >= 0.0 and 0.0 <= limits.max_turn_degrees <= 180.0)
+
+    return
+  }
+
+  placed = curves.chains.flatten() + curves.loops.flatten() + curves.strays
+  expect (placed + curves.duplicates.map(each => each.point)).sorted()
+    == List.filled_by(points.size, i => i)
+}
