@@ -1,5 +1,6 @@
 // Decides which of the proposed links are made.
 
+import ./agreement
 import ./crossings { Crossings }
 import ./geometry { Point }
 import ./limits { Limits }
@@ -8,8 +9,8 @@ import ./proposals
 
 pub fn link(take dots: List<Point>, limits: Limits) -> Links {
   var links = Links(dots, limits)
-  ranked = proposals.gather(links).sorted_by(each => (not each.is_mutual, links.length(each.pair)))
-  settle(edit links, ranked.map(proposal => proposal.pair))
+  ranked = agreement.rank(links, proposals.gather(links))
+  settle(edit links, ranked.map(each => each.pair))
   links
 }
 

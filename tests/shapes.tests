@@ -1,0 +1,82 @@
+// Samples known shapes, and expects to get them back.
+
+import dots { Curves, Limits, Point }
+import math { tau }
+import random
+
+fn at(x: F64, y: F64) -> Point { Point { x, y } }
+
+fn polar(radius: F64, angle: F64) -> Point { at(radius * angle.cos(), radius * angle.sin()) }
+
+// Counterclockwise from the leftmost point, as a loop is returned. Each point is moved along the
+// circle by up to `jitter` of a step.
+fn circle(radius: F64, count: Size, jitter: F64 = 0.0, seed: u32 = 0) -> List<Point> {
+  var rng = random.new(seed)
+  var ring = List.filled_by(count, i => {
+    polar(radius, tau * (F64(i) + jitter * (2.0 * rng.float() - 1.0)) / F64(count))
+  })
+
+  ring.rotate_left(ring.find_min_by(point => (point.x, point.y)) else 0)
+  ring
+}
+
+fn line(from: Point, dx: F64, dy: F64, count: Size) -> List<Point> {
+  List.filled_by(count, i => at(from.x + F64(i) * dx, from.y + F64(i) * dy))
+}
+
+fn join(take points: List<Point>, max_gap: F64, max_turn_degrees: F64 = 60.0) -> Curves<Point> {
+  var rng = random.new(1)
+  rng.shuffle(edit points)
+  dots.join(points, point => point, Limits { max_gap, max_turn_degrees })
+}
+
+test "an unevenly sampled circle is one loop" (seed: u32) {
+  ring = circle(10.0, 60, 0.45, seed)
+  expect join(ring, F64.infinity()) == Curves { loops: [ring] }
+}
+
+test "a hexagon closes at a turn limit of 60 degrees" {
+  expect join(circle(1.0, 6), 1.5) == Curves { loops: [circle(1.0, 6)] }
+}
+
+test "a circle with a gap over the limit stays open" {
+  arc = circle(10.0, 60)[3..].list()
+  expect join(arc, 4.0) == Curves { chains: [arc.reversed()] }
+  expect join(arc, 4.3).loops.map(ring => ring.size) == [57]
+}
+
+test "a spiral is one chain" {
+  spiral = List.filled_by(300, i => polar(2.0 + F64(i) / 25.0, F64(i) / 10.0))
+  expect join(spiral, 1.5) == Curves { chains: [spiral.reversed()] }
+}
+
+test "parallel lines aren't joined at their ends, whatever the gap limit" {
+  lines = List.filled_by(5, row => line(at(0.0, 1.2 * F64(row)), 1.0, 0.0, 12))
+  expect join(lines.flatten(), F64.infinity()) == Curves { chains: lines }
+}
+
+test "an outline in pixels is one loop" {
+  var pixels = List<Point>()
+  for i in 0..=14 {
+    (a, b) = (F64(i), (400.0 - F64(i * i)).sqrt().round())
+    for (x, y) in [(a, b), (b, a)] { pixels.extend([at(x, y), at(-x, y), at(x, -y), at(-x, -y)]) }
+  }
+
+  curves = join(pixels, 1.5)
+  expect curves.loops.map(ring => ring.size) == [112]
+    and curves.chains == []
+    and curves.strays == []
+}
+
+test "a short stroke that points at a curve doesn't break it" {
+  stroke = line(at(0.0, 0.0), 1.0, 0.0, 9)
+  specks = [at(4.0, 0.9), at(4.0, 1.85)]
+  curves = join(stroke + specks, 1.0)
+  expect curves.chains == [stroke, specks]
+}
+
+test "a speck beside a curve is a stray, though it's the nearest neighbor of a dot" {
+  stroke = line(at(0.0, 0.0), 1.0, 0.0, 9)
+  curves = join(stroke + [at(4.1, 0.7)], 1.1)
+  expect curves.chains == [stroke] and curves.strays == [at(4.1, 0.7)]
+}
