@@ -6,12 +6,17 @@ pub module
 
 import ./src/distinct
 import ./src/geometry
+import ./src/junctions
 import ./src/limits as curve_limits
 import ./src/linking
+import ./src/links
 import ./src/tracing
 
 pub type Point = geometry.Point
 pub type Limits = curve_limits.Limits
+pub type Junction<T> = junctions.Junction<T>
+pub type Rival<T> = junctions.Rival<T>
+pub type Conflict = links.Conflict
 pub type Duplicate<T> = distinct.Duplicate<T>
 
 // Each point of the input is in exactly one chain, one loop, `strays` or `duplicates`. Below,
@@ -26,6 +31,9 @@ pub data Curves<T> {
 
   // Points that have no link.
   strays: List<T> = [],
+
+  // Points where a link was proposed and refused. Each is also on a curve, or is a stray.
+  junctions: List<Junction<T>> = [],
 
   // Points that were set aside, because one that was given before them has the same position.
   duplicates: List<Duplicate<T>> = [],
@@ -58,8 +66,15 @@ pub fn join_indexes(positions: [Point], limits: Limits) -> Curves<Int> fails Inv
 
   found = distinct.find(positions)
   dots = found.firsts.map(index => distinct.without_negative_zero(positions[index]))
-  paths = tracing.follow(linking.link(dots, limits))
-  by_dot = Curves { chains: paths.chains, loops: paths.loops, strays: paths.strays }
+  outcome = linking.link(dots, limits)
+  paths = tracing.follow(outcome.links)
+  by_dot = Curves {
+    chains: paths.chains,
+    loops: paths.loops,
+    strays: paths.strays,
+    junctions: junctions.find(outcome.links, outcome.refused),
+  }
+
   Curves { ..by_dot.map(dot => found.firsts[dot]), duplicates: found.duplicates }
 }
 
@@ -69,6 +84,7 @@ pub fn Curves.map<T, U>(self, convert: fn(T) -> U) -> Curves<U> {
     chains: @chains.map(chain => chain.map(convert)),
     loops: @loops.map(ring => ring.map(convert)),
     strays: @strays.map(convert),
+    junctions: @junctions.map(junction => junction.map(convert)),
     duplicates: @duplicates.map(each => {
       Duplicate { point: convert(each.point), original: convert(each.original) }
     }),

@@ -7,20 +7,27 @@ import ./limits { Limits }
 import ./links { Links, Pair }
 import ./proposals
 
-pub fn link(take dots: List<Point>, limits: Limits) -> Links {
+pub data Outcome { links: Links, refused: List<Pair> }
+
+pub fn link(take dots: List<Point>, limits: Limits) -> Outcome {
   var links = Links(dots, limits)
   ranked = agreement.rank(links, proposals.gather(links))
-  settle(edit links, ranked.map(each => each.pair))
-  links
+  refused = settle(edit links, ranked.map(each => each.pair))
+  Outcome { links, refused }
 }
 
-// Makes each link in turn, unless it conflicts with one that's been made.
-fn settle(edit links: Links, pairs: [Pair]) {
+// Makes each link in turn, unless it conflicts with one that's been made. Returns the others.
+fn settle(edit links: Links, pairs: [Pair]) -> List<Pair> {
+  var refused = List<Pair>()
   var crossed = Crossings(pairs.map(pair => links.segment(pair)))
   for id, pair in pairs {
     if links.fits_both_ends(pair.low, pair.high) and not crossed.has(id) {
       links.add(pair)
       crossed.mark(links.segment(pair))
+    } else {
+      refused.push(pair)
     }
   }
+
+  refused
 }

@@ -63,6 +63,25 @@ fn expect_standard_order(curves: Curves<Pixel>) {
   }
 }
 
+// A junction's rivals are in reach and not linked to it, and what it says of them is true.
+fn expect_true_junctions(curves: Curves<Pixel>, gap: Int) {
+  links = links_of(curves)
+  for junction in curves.junctions {
+    at = junction.point
+    linked = links.filter_map(((a, b)) => if a == at { b } else if b == at { a } else { none })
+    expect not junction.rivals.is_empty()
+    for rival in junction.rivals {
+      expect 0 < plain.squared_distance(at, rival.point) <= gap * gap
+        and not linked.has(rival.point)
+      expect match rival.conflict {
+        :branch => linked.size == 2
+        :sharp_turn => linked.size == 1
+        :crossing => links.any(((a, b)) => plain.segments_cross(at, rival.point, a, b))
+      }
+    }
+  }
+}
+
 fn place(pixel: Pixel) -> (Int, Int) { (pixel.x, pixel.y) }
 
 fn expect_rules(pixels: [Pixel], seed: u32, scale: F64 = 1.0) {
@@ -73,6 +92,7 @@ fn expect_rules(pixels: [Pixel], seed: u32, scale: F64 = 1.0) {
   expect_sound_links(curves, gap)
   expect_gentle_turns(curves, turn)
   expect_standard_order(curves)
+  expect_true_junctions(curves, gap)
 
   var shuffled = copy pixels
   rng.shuffle(edit shuffled)

@@ -1,6 +1,6 @@
 // Samples known shapes, and expects to get them back.
 
-import dots { Curves, Limits, Point }
+import dots { Conflict, Curves, Junction, Limits, Point, Rival }
 import math { tau }
 import random
 
@@ -28,6 +28,10 @@ fn join(take points: List<Point>, max_gap: F64, max_turn_degrees: F64 = 60.0) ->
   var rng = random.new(1)
   rng.shuffle(edit points)
   dots.join(points, point => point, Limits { max_gap, max_turn_degrees })
+}
+
+fn junction(point: Point, rival: Point, conflict: Conflict) -> Junction<Point> {
+  Junction { point, rivals: [Rival { point: rival, conflict }] }
 }
 
 test "an unevenly sampled circle is one loop" (seed: u32) {
@@ -79,4 +83,43 @@ test "a speck beside a curve is a stray, though it's the nearest neighbor of a d
   stroke = line(at(0.0, 0.0), 1.0, 0.0, 9)
   curves = join(stroke + [at(4.1, 0.7)], 1.1)
   expect curves.chains == [stroke] and curves.strays == [at(4.1, 0.7)]
+  expect curves.junctions == [junction(at(4.0, 0.0), at(4.1, 0.7), :branch)]
+}
+
+test "a T keeps its bar whole, and is marked where the stem meets it" {
+  (bar, stem) = (line(at(0.0, 0.0), 1.0, 0.0, 9), line(at(4.0, 1.0), 0.0, 1.0, 4))
+  junctions = [junction(at(4.0, 0.0), at(4.0, 1.0), :branch)]
+  expect join(bar + stem, 1.5) == Curves { chains: [bar, stem], junctions }
+}
+
+test "a fork follows its straighter branch, and is marked" {
+  (trunk, branch) = (line(at(0.0, 0.0), 1.0, 0.0, 9), line(at(4.4, 0.9), 0.6, 0.9, 4))
+  curves = join(trunk + branch, 1.5)
+  expect curves.chains == [trunk, branch]
+  expect curves.junctions.has(junction(at(4.0, 0.0), at(4.4, 0.9), :branch))
+}
+
+test "a corner that's too sharp is left open, and is marked" {
+  (down, across) = (line(at(0.0, 0.0), 0.0, 1.0, 4), line(at(1.1, 0.0), 1.0, 0.0, 4))
+  junctions = [junction(at(0.0, 0.0), at(1.1, 0.0), :sharp_turn)]
+  expect join(down + across, 1.5) == Curves { chains: [down, across], junctions }
+  expect join(down + across, 1.5, 90.0) == Curves { chains: [down.reversed() + across] }
+}
+
+test "of two strokes that cross, one is cut, and both cut ends are marked" {
+  flat = line(at(-3.5, 0.0), 1.0, 0.0, 8)
+  (below, above) = (line(at(0.0, -5.0), 0.0, 1.0, 4), line(at(0.0, 2.0), 0.0, 1.0, 4))
+  junctions = [
+    junction(at(0.0, -2.0), at(0.0, 2.0), :crossing),
+    junction(at(0.0, 2.0), at(0.0, -2.0), :crossing),
+  ]
+  expect join(flat + below + above, 4.0, 10.0) == Curves { chains: [flat, below, above], junctions }
+}
+
+test "a lattice has no right answer, so its inner points are all marked" {
+  lattice = List.filled_by(5, row => line(at(0.0, F64(row)), 1.0, 0.0, 5)).flatten()
+  marked = join(lattice, 1.0).junctions.map(each => each.point)
+  expect lattice.all(
+    point => marked.has(point) or not (0.0 < point.x < 4.0 and 0.0 < point.y < 4.0)
+  )
 }
