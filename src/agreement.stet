@@ -7,7 +7,7 @@ import ./proposals { Proposal }
 // `score` is 1 for each end that asked for the link, and up to 2 more for each end at which another
 // link carries it on. The weights let a smooth curve outrank a speck of noise beside it, though the
 // speck and its nearest dot ask for each other.
-pub data Rated { pair: Pair, score: F64, length: F64 }
+pub data Rated { pair: Pair, score: F64, length: F64, is_carried_on: Bool = false }
 
 // Returns the proposals with the best first. Of two that score the same, the shorter is better.
 pub fn rank(links: Links, proposals: [Proposal]) -> List<Rated> {
@@ -22,8 +22,11 @@ pub fn rank(links: Links, proposals: [Proposal]) -> List<Rated> {
   spokes = spokes_of(links, proposals)
   for fan in spokes.chunks_by(spoke => spoke.dot) {
     for spoke in fan {
-      turn = least_turn(fan, spoke) else continue
-      if links.limits.allows_turn(turn) { rated[spoke.proposal].score += straightness(turn) }
+      turn = onward_turn(links, fan, spoke) else continue
+      if links.limits.allows_turn(turn) {
+        rated[spoke.proposal].score += straightness(turn)
+        rated[spoke.proposal].is_carried_on = true
+      }
     }
   }
 
@@ -51,6 +54,12 @@ fn spokes_of(links: Links, proposals: [Proposal]) -> List<Spoke> {
 
   spokes.sort_by(spoke => (spoke.dot, spoke.bearing))
   spokes
+}
+
+// Returns the turn from `spoke` to its dot's link, or if there's none yet, to the best proposal.
+fn onward_turn(links: Links, fan: [Spoke], spoke: Spoke) -> F64? {
+  :one(linked) = links.neighbors[spoke.dot] else return least_turn(fan, spoke)
+  geometry.turn_between(spoke.bearing, geometry.bearing(links.dots[spoke.dot], links.dots[linked]))
 }
 
 // Returns the least turn from `spoke` to another in `fan`, which has all the spokes of its dot, in

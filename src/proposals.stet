@@ -8,11 +8,15 @@ import ./links { Links, Pair }
 // A link that one of its ends asked for, or both if it's mutual.
 pub data Proposal { pair: Pair, is_mutual: Bool }
 
-pub fn gather(links: Links) -> List<Proposal> {
+// Only dots with room for a link take part. They pass over a link that wouldn't fit with those
+// already made, and one that's been `tried`.
+pub fn gather(links: Links, tried: Set<Pair>) -> List<Proposal> {
   var entries = List<Entry>()
-  for id, dot in links.dots { entries.push(Entry { id, bounds: Bounds.around(dot, dot) }) }
+  for id, dot in links.dots {
+    if links.has_room(id) { entries.push(Entry { id, bounds: Bounds.around(dot, dot) }) }
+  }
 
-  search = Search { links, tree: BoxTree(entries) }
+  search = Search { links, tried, tree: BoxTree(entries) }
   var votes = List<Pair>()
   for dot in 0..links.dots.size {
     for other in search.choices_of(dot) { votes.push(Pair(dot, other)) }
@@ -31,10 +35,18 @@ pub fn gather(links: Links) -> List<Proposal> {
   proposals
 }
 
-type Search { links: read Links, tree: BoxTree }
+type Search { links: read Links, tried: read Set<Pair>, tree: BoxTree }
 
 // Dots that tie for nearest are all proposed, so that the doubt between them comes to light.
 fn Search.choices_of(self, dot: Int) -> List<Int> {
+  match @links.neighbors[dot] {
+    :zero => @nearest_and_opposite(dot)
+    :one(linked) => @nearest_ahead(linked, dot, @links.limits)
+    :two(_, _) => []
+  }
+}
+
+fn Search.nearest_and_opposite(self, dot: Int) -> List<Int> {
   nearest = @nearest(dot, _ => true, _ => true)
   first = nearest.first() else return []
 
@@ -64,5 +76,10 @@ fn Search.nearest(
 ) -> List<Int> {
   // If a distance overflows, so may the differences that its bearing comes from.
   reach = min(@links.limits.max_gap, F64.max_value())
-  @tree.nearest(@links.dots[dot], reach, may_hold, other => other != dot and accepts(other))
+  @tree.nearest(@links.dots[dot], reach, may_hold, other => {
+    other != dot
+      and accepts(other)
+      and @links.fits_both_ends(dot, other)
+      and not @tried.has(Pair(dot, other))
+  })
 }

@@ -10,8 +10,7 @@ pub data Paths { chains: List<List<Int>> = [], loops: List<List<Int>> = [], stra
 pub fn follow(links: Links) -> Paths {
   var paths = Paths {}, is_seen = List.filled(links.dots.size, false)
   for dot in 0..links.dots.size {
-    is_end = links.neighbors[dot] is not :two(_, _)
-    if is_end and not is_seen[dot] { paths.add(links, walk(links, dot, edit is_seen)) }
+    if links.has_room(dot) and not is_seen[dot] { paths.add(links, walk(links, dot, edit is_seen)) }
   }
 
   // What's left has no ends, so it's all loops.

@@ -123,3 +123,31 @@ test "a lattice has no right answer, so its inner points are all marked" {
     point => marked.has(point) or not (0.0 < point.x < 4.0 and 0.0 < point.y < 4.0)
   )
 }
+
+test "two lines that are closer than their samples come apart, and are marked" {
+  lines = [line(at(0.0, 0.0), 1.0, 0.0, 12), line(at(0.0, 0.5), 1.0, 0.0, 12)].list()
+  curves = join(lines.flatten(), 1.5)
+  expect curves.chains == lines and curves.junctions.size == 24
+}
+
+test "two rings that are about a sample apart come apart" (seed: u32) {
+  (inner, outer) = (circle(10.0, 63, 0.3, seed), circle(11.2, 70, 0.3, seed +% 1))
+  expect join(inner + outer, 2.5, 40.0).loops == [outer, inner]
+}
+
+test "a curve is mended where a speck drew off the dots on both sides of a link" {
+  (stroke, speck) = (line(at(0.0, 0.0), 1.0, 0.0, 8), at(3.5, 0.45))
+  curves = join(stroke + [speck], 1.5, 40.0)
+  expect curves.chains == [stroke] and curves.strays == [speck]
+
+  // With a wider limit, either half may bend to the speck, though no curve can go through it.
+  wider = join(stroke + [speck], 1.5, 60.0)
+  expect wider.chains == [stroke[..4].list(), [speck] + stroke[4..]]
+  expect wider.junctions == [junction(speck, at(3.0, 0.0), :sharp_turn)]
+}
+
+test "strays that lose their first choice don't pair up with each other" {
+  (stroke, specks) = (line(at(0.0, 0.0), 1.0, 0.0, 9), [at(2.0, 1.5), at(6.0, 1.5)].list())
+  curves = join(stroke + specks, 5.0)
+  expect curves.chains == [stroke] and curves.strays == specks
+}
