@@ -1,0 +1,76 @@
+// Joins large inputs of several kinds, checks what comes back, and prints the time that each took.
+// Its one argument is the number of points in each.
+
+import dots { Curves, Limits, Point }
+import math { tau }
+import random
+
+data WrongCurves { input: Text }
+
+fn polar(radius: F64, angle: F64) -> Point {
+  Point { x: radius * angle.cos(), y: radius * angle.sin() }
+}
+
+fn run(name: Str, take points: List<Point>, limits: Limits, is_right: fn(Curves<Int>) -> Bool) {
+  var rng = random.new(1)
+  rng.shuffle(edit points)
+
+  start = Clock.monotonic()
+  curves = dots.join_indexes(points, limits)
+  Console.print("{name}: {(Clock.monotonic() - start).ms()} ms")
+
+  placed = curves.chains.sum(chain => chain.size)
+    + curves.loops.sum(ring => ring.size)
+    + curves.strays.size
+  if placed + curves.duplicates.size != points.size or not is_right(curves) {
+    fail WrongCurves { input: name }
+  }
+}
+
+fn main() {
+  side = (Env.args().first()?.to_int() else 1_000_000).isqrt()
+  count = side * side
+  near = Limits { max_gap: 2.0 }
+  anywhere = Limits { max_gap: F64.infinity() }
+  var rng = random.new(2)
+
+  rings = List.filled_by(count, i => {
+    (ring, spot) = (i / 25, polar(4.0, tau * F64(i % 25) / 25.0))
+    Point { x: spot.x + 10.0 * F64(ring % 200), y: spot.y + 10.0 * F64(ring / 200) }
+  })
+
+  run("small rings", rings, anywhere, curves => curves.loops.size == count / 25)
+
+  circle = List.filled_by(count, i => polar(1.0, tau * F64(i) / F64(count)))
+  run("a circle and its center", circle + [Point { x: 0.0, y: 0.0 }], anywhere, curves => {
+    curves.loops.size == 1 and curves.strays.size == 1
+  })
+
+  hatching =
+    List.filled_by(count, i => Point { x: F64(i % side + 3 * (i / side)), y: F64(i % side) })
+  run("slanted lines", hatching, anywhere, curves => curves.chains.size == side)
+
+  ladder = List.filled_by(count, i => Point { x: F64(i / 2), y: 0.5 * F64(i % 2) })
+  run("two close lines", ladder, anywhere, curves => curves.chains.size == 2)
+
+  lattice = List.filled_by(count, i => Point { x: F64(i % side), y: F64(i / side) })
+  run("a lattice", lattice, near, curves => curves.junctions.size >= (side - 2).pow(2))
+
+  noise =
+    List.filled_by(count, _ => Point { x: rng.float() * F64(side), y: rng.float() * F64(side) })
+  run("noise", noise, near, _ => true)
+  run("noise, with no gap limit", noise, anywhere, _ => true)
+  run(
+    "noise, with no gap limit and slight turns",
+    noise,
+    Limits { ..anywhere, max_turn_degrees: 1.0 },
+    _ => true,
+  )
+  run("noise, with no limits", noise, Limits { ..anywhere, max_turn_degrees: 180.0 }, _ => true)
+  run(
+    "one position",
+    List.filled(count, Point { x: 1.0, y: 1.0 }),
+    near,
+    curves => curves.strays.size == 1,
+  )
+}
