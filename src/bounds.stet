@@ -21,7 +21,7 @@ pub fn Bounds.is_wide(self) -> Bool { @high.x - @low.x >= @high.y - @low.y }
 pub fn Bounds.distance_to(self, point: Point) -> F64 {
   dx = max(max(@low.x - point.x, point.x - @high.x), 0.0)
   dy = max(max(@low.y - point.y, point.y - @high.y), 0.0)
-  geometry.length(dx, dy)
+  if dx == 0.0 { dy } else if dy == 0.0 { dx } else { geometry.length(dx, dy) }
 }
 
 // Returns false only if the segment misses the rectangle.

@@ -1,7 +1,7 @@
-// A fixed set of rectangles, arranged so that a search looks at few of them. Each node splits its
+// A set of rectangles, arranged so that a search looks at few of them. Each node splits its
 // rectangles in half by count, so the tree is balanced however they're spread.
 
-import arrays
+import sorted
 import ./bounds { Bounds }
 import ./geometry { Point }
 
@@ -14,7 +14,7 @@ type Node { bounds: Bounds, start: Int, end: Int, second_child: Int = 0 }
 
 fn Node.is_leaf(self) -> Bool { @end - @start <= leaf_size }
 
-pub type BoxTree { entries: List<Entry>, nodes: List<Node> }
+pub type BoxTree { pub readonly entries: List<Entry>, nodes: List<Node> }
 
 pub fn BoxTree.new(take entries: List<Entry>) -> BoxTree {
   var tree = BoxTree { entries, nodes: [] }
@@ -30,36 +30,50 @@ fn BoxTree.add_node(edit self, start: Int, end: Int) {
   @nodes.push(Node { bounds, start, end })
   if @nodes[index].is_leaf() { return }
 
-  is_wide = bounds.is_wide()
-  @entries[start..end].sort_by(entry => if is_wide {
-    entry.bounds.low.x
+  half = (end - start) / 2
+  if bounds.is_wide() {
+    sorted.select_nth(edit @entries[start..end], half, (a, b) => a.bounds.low.x < b.bounds.low.x)
   } else {
-    entry.bounds.low.y
-  })
+    sorted.select_nth(edit @entries[start..end], half, (a, b) => a.bounds.low.y < b.bounds.low.y)
+  }
 
-  middle = start + (end - start) / 2
+  middle = start + half
   @add_node(start, middle)
   @nodes[index].second_child = @nodes.size
   @add_node(middle, end)
 }
 
-// Visits each entry whose rectangle passes `may_hold`. A rectangle has to pass if one that's inside
-// it would.
-pub fn BoxTree.each(self, may_hold: fn(Bounds) -> Bool, visit: fn(Int)) {
-  if not @nodes.is_empty() { @each_under(0, may_hold, visit) }
+// Makes the rectangle of entries[slot] large enough to cover `bounds` too.
+pub fn BoxTree.grow(edit self, slot: Int, bounds: Bounds) {
+  @entries[slot].bounds = @entries[slot].bounds.union(bounds)
+
+  var index = 0
+  loop {
+    @nodes[index].bounds = @nodes[index].bounds.union(bounds)
+    if @nodes[index].is_leaf() { return }
+    index = if slot < @nodes[index + 1].end { index + 1 } else { @nodes[index].second_child }
+  }
 }
 
-fn BoxTree.each_under(self, index: Int, may_hold: fn(Bounds) -> Bool, visit: fn(Int)) {
+// Returns true if `accepts` takes an entry whose rectangle passes `may_hold`. A rectangle has to
+// pass if one that's inside it would.
+pub fn BoxTree.any(self, may_hold: fn(Bounds) -> Bool, accepts: fn(Int) -> Bool) -> Bool {
+  not @nodes.is_empty() and @any_under(0, may_hold, accepts)
+}
+
+fn BoxTree.any_under(
+  self,
+  index: Int,
+  may_hold: fn(Bounds) -> Bool,
+  accepts: fn(Int) -> Bool,
+) -> Bool {
   node = @nodes[index]
-  if not may_hold(node.bounds) { return }
+  if not may_hold(node.bounds) { return false }
   if node.is_leaf() {
-    for entry in @entries[node.start..node.end] {
-      if may_hold(entry.bounds) { visit(entry.id) }
-    }
-  } else {
-    @each_under(index + 1, may_hold, visit)
-    @each_under(node.second_child, may_hold, visit)
+    return @entries[node.start..node.end].any(entry => may_hold(entry.bounds) and accepts(entry.id))
   }
+
+  @any_under(index + 1, may_hold, accepts) or @any_under(node.second_child, may_hold, accepts)
 }
 
 // The nearest entries that a search has found so far, which are all `distance` away.
@@ -103,14 +117,9 @@ fn BoxTree.search_under(
   }
 
   // The nearer child goes first, since what it finds often rules out the other.
-  var children = [index + 1, node.second_child]
-  var distances = arrays.map(children, child => @nodes[child].bounds.distance_to(nearest.from))
-  if distances[1] < distances[0] {
-    children.reverse()
-    distances.reverse()
-  }
-
-  for i, child in children {
-    if distances[i] <= nearest.distance { @search_under(child, edit nearest, may_hold, accepts) }
+  first = (index + 1, @nodes[index + 1].bounds.distance_to(nearest.from))
+  second = (node.second_child, @nodes[node.second_child].bounds.distance_to(nearest.from))
+  for (child, distance) in if second.1 < first.1 { [second, first] } else { [first, second] } {
+    if distance <= nearest.distance { @search_under(child, edit nearest, may_hold, accepts) }
   }
 }

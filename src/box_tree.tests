@@ -44,27 +44,31 @@ test "a cone hides no point that's within its turn" (seed: u32) {
     })
 
     cone = Cone(from.point(), apex.point(), max_turn)
-    var seen = Set<Int>()
-    tree.each(bounds => cone.may_meet(bounds), id => { _ = seen.add(id) })
-    expect wanted.all(id => seen.has(id))
+    expect wanted.all(id => tree.any(bounds => cone.may_meet(bounds), each => each == id))
 
     found = tree.nearest(apex.point(), 99.0, bounds => cone.may_meet(bounds), id => wanted.has(id))
     expect found == scan(pixels, wanted, apex)
   }
 }
 
-test "a walk along a segment visits every segment that it crosses" (seed: u32) {
+test "a search along a segment finds each one that it crosses" (seed: u32) {
   var rng = random.new(seed)
   pairs = random_pixels(edit rng, 100)
     .map(a => (a, Pixel { x: a.x + rng.between(-4, 4), y: a.y + rng.between(-4, 4) }))
     .filter(((a, b)) => a != b)
 
-  tree = tree_of(pairs.map(((a, b)) => Bounds.around(a.point(), b.point())))
+  var tree = tree_of(pairs.map(((a, _)) => Bounds.around(a.point(), a.point())))
+  for slot in 0..pairs.size {
+    (a, b) = pairs[tree.entries[slot].id]
+    tree.grow(slot, Bounds.around(a.point(), b.point()))
+  }
+
   for (a, b) in pairs.first_items(20) {
-    var seen = Set<Int>()
-    tree.each(bounds => bounds.may_meet(Segment(a.point(), b.point())), id => { _ = seen.add(id) })
+    segment = Segment(a.point(), b.point())
     for id, (c, d) in pairs {
-      if plain.segments_cross(a, b, c, d) { expect seen.has(id) }
+      if plain.segments_cross(a, b, c, d) {
+        expect tree.any(bounds => bounds.may_meet(segment), each => each == id)
+      }
     }
   }
 }

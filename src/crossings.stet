@@ -1,28 +1,37 @@
-// Keeps track of which proposed links are crossed by a link that's been made.
+// Finds out whether a proposed link would cross one that's been made.
 
 import ./bounds { Bounds }
 import ./box_tree { BoxTree, Entry }
-import ./geometry { Segment }
+import ./geometry { Point }
+import ./links { Links, Pair }
 
-pub type Crossings { proposed: List<Segment>, tree: BoxTree, is_crossed: List<Bool> }
+// Each dot's rectangle in the tree covers its links to later dots. `slots` says where each dot is.
+pub type Crossings { tree: BoxTree, slots: List<Int> }
 
-// A proposed link's id is its index here.
-pub fn Crossings.new(take proposed: List<Segment>) -> Crossings {
-  entries = List.filled_by(proposed.size, id => {
-    Entry { id, bounds: Bounds.around(proposed[id].start, proposed[id].end) }
-  })
+pub fn Crossings.new(dots: [Point]) -> Crossings {
+  tree = BoxTree(List.filled_by(dots.size, id => Entry {
+    id,
+    bounds: Bounds.around(dots[id], dots[id]),
+  }))
 
-  is_crossed = List.filled(proposed.size, false)
-  Crossings { proposed, tree: BoxTree(entries), is_crossed }
+  var slots = List.filled(dots.size, 0)
+  for slot, entry in tree.entries { slots[entry.id] = slot }
+  Crossings { tree, slots }
 }
 
-pub fn Crossings.has(self, id: Int) -> Bool { @is_crossed[id] }
+// This has to be called for each link that's made.
+pub fn Crossings.note(edit self, links: Links, made: Pair) {
+  @tree.grow(@slots[made.low], Bounds.around(links.dots[made.low], links.dots[made.high]))
+}
 
-pub fn Crossings.mark(edit self, made: Segment) {
-  @tree.each(
-    bounds => bounds.may_meet(made),
-    id => {
-      if @proposed[id] != made and made.crosses(@proposed[id]) { @is_crossed[id] = true }
+pub fn Crossings.blocks(self, links: Links, proposed: Pair) -> Bool {
+  segment = links.segment(proposed)
+  @tree.any(
+    bounds => bounds.may_meet(segment),
+    low => {
+      links.neighbors[low].any(
+        high => low < high and segment.crosses(links.segment(Pair { low, high }))
+      )
     },
   )
 }

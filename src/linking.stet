@@ -15,12 +15,12 @@ const rounds = 3
 pub data Outcome { links: Links, refused: List<Pair> }
 
 pub fn link(take dots: List<Point>, limits: Limits) -> Outcome {
-  var links = Links(dots, limits), refused = List<Pair>()
+  var crossings = Crossings(dots), links = Links(dots, limits), refused = List<Pair>()
   var tried = Set<Pair>(), lone = List<Pair>()
   for round in 0..rounds {
     ranked = agreement.rank(links, proposals.gather(links, tried))
     carried_on = ranked.filter(each => each.is_carried_on).map(each => each.pair)
-    refused.append(settle(edit links, carried_on))
+    refused.append(settle(edit links, edit crossings, carried_on))
 
     // A link that nothing carries on may be a rung between two strands, so it waits until they've
     // had their chance. It's only worth making if it was a first choice.
@@ -34,20 +34,17 @@ pub fn link(take dots: List<Point>, limits: Limits) -> Outcome {
     }
   }
 
-  refused.append(settle(edit links, lone))
+  refused.append(settle(edit links, edit crossings, lone))
   Outcome { links, refused }
 }
 
 // Makes each link in turn, unless it conflicts with one that's been made. Returns the others.
-fn settle(edit links: Links, pairs: [Pair]) -> List<Pair> {
-  var crossed = Crossings(pairs.map(pair => links.segment(pair)))
-  for made in links.pairs() { crossed.mark(links.segment(made)) }
-
+fn settle(edit links: Links, edit crossings: Crossings, pairs: [Pair]) -> List<Pair> {
   var refused = List<Pair>()
-  for id, pair in pairs {
-    if links.fits_both_ends(pair.low, pair.high) and not crossed.has(id) {
+  for pair in pairs {
+    if links.fits_both_ends(pair.low, pair.high) and not crossings.blocks(links, pair) {
       links.add(pair)
-      crossed.mark(links.segment(pair))
+      crossings.note(links, pair)
     } else {
       refused.push(pair)
     }

@@ -13,6 +13,14 @@ pub fn Neighbors.has(self, dot: Int) -> Bool {
   }
 }
 
+pub fn Neighbors.any(self, test: fn(Int) -> Bool) -> Bool {
+  match self {
+    :zero => false
+    :one(only) => test(only)
+    :two(first, second) => test(first) or test(second)
+  }
+}
+
 fn Neighbors.and_also(self, dot: Int) -> Neighbors {
   require self is not :two(_, _)
 
@@ -51,17 +59,6 @@ pub fn Links.turn(self, from: Int, at: Int, to: Int) -> F64 {
 }
 
 pub fn Links.has_room(self, dot: Int) -> Bool { @neighbors[dot] is not :two(_, _) }
-
-// Returns each link once.
-pub fn Links.pairs(self) -> List<Pair> {
-  var pairs = List<Pair>()
-  for low, around in @neighbors {
-    if around is :one(high) | :two(high, _) and low < high { pairs.push(Pair { low, high }) }
-    if around is :two(_, high) and low < high { pairs.push(Pair { low, high }) }
-  }
-
-  pairs
-}
 
 // Says why `dot` can't take a link to `other`, going only by the links that `dot` has.
 pub fn Links.conflict_at(self, dot: Int, other: Int) -> Conflict? {
