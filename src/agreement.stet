@@ -1,54 +1,57 @@
-// Ranks proposed links by how well they agree with the others.
+// Rates proposed links by how well they agree with the others.
 
 import ./geometry
 import ./links { Links, Pair }
-import ./proposals { Proposal }
 
-// `score` is 1 for each end that asked for the link, and up to 2 more for each end at which another
-// link carries it on. The weights let a smooth curve outrank a speck of noise beside it, though the
-// speck and its nearest dot ask for each other.
-pub data Rated { pair: Pair, score: F64, length: F64, is_carried_on: Bool = false }
+// A link that one of its ends asked for, or both if it's mutual.
+pub data Proposal { pair: Pair, is_mutual: Bool }
 
-// Returns the proposals with the best first. Of two that score the same, the shorter is better.
-pub fn rank(links: Links, proposals: [Proposal]) -> List<Rated> {
-  var rated = proposals.map(each => {
-    Rated {
-      pair: each.pair,
-      score: if each.is_mutual { 2.0 } else { 1.0 },
-      length: links.length(each.pair),
-    }
-  })
+// The dot that a curve would go on to from one end of a link, and how far it would turn to do so.
+pub data Onward { dot: Int, turn: F64 }
 
-  spokes = spokes_of(links, proposals)
-  for fan in spokes.chunks_by(spoke => spoke.dot) {
-    for spoke in fan {
-      turn = onward_turn(links, fan, spoke) else continue
-      if links.limits.allows_turn(turn) {
-        rated[spoke.proposal].score += straightness(turn)
-        rated[spoke.proposal].is_carried_on = true
-      }
-    }
-  }
+// An end that nothing carries on from, within the turn limit, has no Onward.
+pub data Rated { pair: Pair, is_mutual: Bool, from_low: Onward? = none, from_high: Onward? = none }
 
-  rated.sort_by(each => (-each.score, each.length))
-  rated
+pub fn Rated.is_carried_on(self) -> Bool { @from_low is not none or @from_high is not none }
+
+// A link scores 1 for each end that asked for it, and up to 2 more for each end that carries on.
+// Those weights let a smooth curve outrank a speck of noise beside it, though the speck and its
+// nearest dot ask for each other.
+pub fn Rated.score(self) -> F64 {
+  votes = if @is_mutual { 2.0 } else { 1.0 }
+  votes + straightness(@from_low) + straightness(@from_high)
 }
 
 // Falls from 2 for going straight on to 0 for a right angle or more.
-fn straightness(turn: F64) -> F64 { max(90.0 - turn, 0.0) / 45.0 }
+fn straightness(onward: Onward?) -> F64 {
+  if onward is some(way) { max(90.0 - way.turn, 0.0) / 45.0 } else { 0.0 }
+}
 
-// One end of a proposed link, and the direction in which the link leaves it.
-data Spoke { dot: Int, bearing: F64, proposal: Int }
+pub fn rate(links: Links, proposals: [Proposal]) -> List<Rated> {
+  var rated = proposals.map(each => Rated { pair: each.pair, is_mutual: each.is_mutual })
+  spokes = spokes_of(links, proposals)
+  for fan in spokes.chunks_by(spoke => spoke.dot) {
+    for spoke in fan {
+      way = onward(links, fan, spoke) else continue
+      if not links.limits.allows_turn(way.turn) { continue }
+
+      edit each = rated[spoke.proposal]
+      if spoke.dot == each.pair.low { each.from_low = way } else { each.from_high = way }
+    }
+  }
+
+  rated
+}
+
+// The end of a proposed link that's at `dot`, and the direction in which it leaves for `other`.
+data Spoke { dot: Int, other: Int, bearing: F64, proposal: Int }
 
 fn spokes_of(links: Links, proposals: [Proposal]) -> List<Spoke> {
   var spokes = List<Spoke>()
   for proposal, each in proposals {
     for (dot, other) in [(each.pair.low, each.pair.high), (each.pair.high, each.pair.low)] {
-      spokes.push(Spoke {
-        dot,
-        bearing: geometry.bearing(links.dots[dot], links.dots[other]),
-        proposal,
-      })
+      bearing = geometry.bearing(links.dots[dot], links.dots[other])
+      spokes.push(Spoke { dot, other, bearing, proposal })
     }
   }
 
@@ -56,23 +59,21 @@ fn spokes_of(links: Links, proposals: [Proposal]) -> List<Spoke> {
   spokes
 }
 
-// Returns the turn from `spoke` to its dot's link, or if there's none yet, to the best proposal.
-fn onward_turn(links: Links, fan: [Spoke], spoke: Spoke) -> F64? {
-  :one(linked) = links.neighbors[spoke.dot] else return least_turn(fan, spoke)
-  geometry.turn_between(spoke.bearing, geometry.bearing(links.dots[spoke.dot], links.dots[linked]))
+// A curve would go on along the dot's link, or if it has none yet, along the straightest proposal.
+fn onward(links: Links, fan: [Spoke], spoke: Spoke) -> Onward? {
+  :one(linked) = links.neighbors[spoke.dot] else return straightest(fan, spoke)
+  Onward { dot: linked, turn: links.turn(spoke.other, spoke.dot, linked) }
 }
 
-// Returns the least turn from `spoke` to another in `fan`, which has all the spokes of its dot, in
-// order of bearing. Any number of links may be proposed to one dot, so this doesn't try them all.
-fn least_turn(fan: [Spoke], spoke: Spoke) -> F64? {
+// `fan` has all the spokes of one dot, in order of bearing. Any number of links may be proposed to
+// one dot, so this only tries the two that flank the way straight on.
+fn straightest(fan: [Spoke], spoke: Spoke) -> Onward? {
   if fan.size == 1 { return none }
 
   opposite = if spoke.bearing > 0.0 { spoke.bearing - 180.0 } else { spoke.bearing + 180.0 }
-  next = fan.partition_point(other => other.bearing < opposite)
-  before = fan[(next - 1).floor_mod(fan.size)]
-  after = fan[next % fan.size]
-  min(
-    geometry.turn_between(spoke.bearing, before.bearing),
-    geometry.turn_between(spoke.bearing, after.bearing),
-  )
+  next = fan.partition_point(each => each.bearing < opposite)
+  flanks = [fan[(next - 1).floor_mod(fan.size)], fan[next % fan.size]]
+  best =
+    try flanks.min_by(each => (geometry.turn_between(spoke.bearing, each.bearing), each.bearing))
+  Onward { dot: best.other, turn: geometry.turn_between(spoke.bearing, best.bearing) }
 }

@@ -1,6 +1,5 @@
 // Decides which of the proposed links are made.
 
-import ./agreement
 import ./crossings { Crossings }
 import ./geometry { Point }
 import ./limits { Limits }
@@ -18,14 +17,14 @@ pub fn link(take dots: List<Point>, limits: Limits) -> Outcome {
   var crossings = Crossings(dots), links = Links(dots, limits), refused = List<Pair>()
   var tried = Set<Pair>(), lone = List<Pair>()
   for round in 0..rounds {
-    ranked = agreement.rank(links, proposals.gather(links, tried))
-    carried_on = ranked.filter(each => each.is_carried_on).map(each => each.pair)
+    ranked = proposals.ranked(links, tried)
+    carried_on = ranked.filter(each => each.is_carried_on()).map(each => each.pair)
     refused.append(settle(edit links, edit crossings, carried_on))
 
     // A link that nothing carries on may be a rung between two strands, so it waits until they've
     // had their chance. It's only worth making if it was a first choice.
     if round == 0 {
-      lone = ranked.filter(each => not each.is_carried_on).map(each => each.pair)
+      lone = ranked.filter(each => not each.is_carried_on()).map(each => each.pair)
     }
 
     // A pair with a full end can't come up again, so most needn't be remembered.

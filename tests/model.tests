@@ -43,29 +43,47 @@ fn Model.nearest(self, dot: Int, among: [Int]) -> List<Int> {
   among.filter(other => @square(dot, other) == least)
 }
 
-fn Model.choices(self, dot: Int) -> List<Int> {
-  open = List.filled_by(@pixels.size, i => i).filter(other => {
+fn Model.open_to(self, dot: Int) -> List<Int> {
+  List.filled_by(@pixels.size, i => i).filter(other => {
     0 < @square(dot, other) <= @gap * @gap
       and not @tried.has(pair_of(dot, other))
       and @takes(dot, other)
       and @takes(other, dot)
   })
+}
 
+fn Model.is_opposite(self, a: Int, at: Int, b: Int) -> Bool {
+  @turn(a, at, b) <= min(@max_turn, 90.0) + 1e-9
+}
+
+fn Model.choices(self, dot: Int) -> List<Int> {
+  open = @open_to(dot)
   nearest = @nearest(dot, open)
   if nearest.is_empty() or not partners(@made, dot).is_empty() { return nearest }
 
-  opposite = open.filter(other => @turn(nearest[0], dot, other) <= min(@max_turn, 90.0) + 1e-9)
+  opposite = open.filter(other => @is_opposite(nearest[0], dot, other))
   nearest + @nearest(dot, opposite).filter(other => not nearest.has(other))
 }
 
-// The turns at those ends of a proposed link where another carries it on.
-fn Model.onward_turns(self, pair: Pair, proposed: [Pair]) -> List<F64> {
-  [pair, (pair.1, pair.0)].filter_map(((dot, other)) => {
-    linked = partners(@made, dot)
-    onward = if linked.is_empty() { partners(proposed, dot) } else { linked }
-    turns = onward.filter(each => each != other).map(each => @turn(each, dot, other))
-    turns.filter(turn => turn <= @max_turn + 1e-9).min()
+// The least turn by which another link carries this one on from `dot`, and the dot that it leads
+// to.
+fn Model.onward(self, dot: Int, other: Int, proposed: [Pair]) -> (F64, Int)? {
+  linked = partners(@made, dot)
+  ways = if linked.is_empty() { partners(proposed, dot) } else { linked }
+  allowed = ways.filter(each => each != other and @turn(each, dot, other) <= @max_turn + 1e-9)
+  best = try allowed.min_by(each => (@turn(each, dot, other), @angle(dot, each)))
+  (@turn(best, dot, other), best)
+}
+
+fn Model.bypasses(self, dot: Int, proposed: [Pair]) -> List<Pair> {
+  dead_ends = partners(proposed, dot).filter_map(tip => {
+    (turn, back) = try @onward(dot, tip, proposed)
+    if @onward(tip, dot, proposed) is none { (turn, tip, back) } else { none }
   })
+
+  (turn, dead_end, back) = dead_ends.min() else return []
+  ahead = @open_to(dot).filter(other => other != dead_end and @is_opposite(back, dot, other))
+  @nearest(dot, ahead).filter(next => @turn(back, dot, next) < turn).map(next => pair_of(dot, next))
 }
 
 fn Model.try_link(edit self, pair: Pair) {
@@ -81,11 +99,12 @@ fn Model.run(edit self) {
     votes = List
       .filled_by(@pixels.size, i => i)
       .flat_map(dot => @choices(dot).map(other => pair_of(dot, other)))
-    proposed = Set.of(votes).keys()
+    bypasses = List.filled_by(@pixels.size, dot => @bypasses(dot, votes)).flatten()
+    proposed = Set.of(votes + bypasses).keys()
     rated = proposed.map(pair => {
-      turns = @onward_turns(pair, proposed)
-      var score = F64(votes.count(vote => vote == pair))
-      for turn in turns { score += max(90.0 - turn, 0.0) / 45.0 }
+      turns = [pair, (pair.1, pair.0)].filter_map(((a, b)) => @onward(a, b, proposed))
+      var score = if votes.count(vote => vote == pair) == 2 { 2.0 } else { 1.0 }
+      for (turn, _) in turns { score += max(90.0 - turn, 0.0) / 45.0 }
       (-score, @square(pair.0, pair.1), pair, turns.is_empty())
     })
 

@@ -135,19 +135,19 @@ test "two rings that are about a sample apart come apart" (seed: u32) {
   expect join(inner + outer, 2.5, 40.0).loops == [outer, inner]
 }
 
-test "a curve is mended where a speck drew off the dots on both sides of a link" {
+test "a curve passes by a speck that's nearer to the dots on both sides of a link" {
   (stroke, speck) = (line(at(0.0, 0.0), 1.0, 0.0, 8), at(3.5, 0.45))
-  curves = join(stroke + [speck], 1.5, 40.0)
+  curves = join(stroke + [speck], 1.5, each(40.0, 60.0))
   expect curves.chains == [stroke] and curves.strays == [speck]
-
-  // With a wider limit, either half may bend to the speck, though no curve can go through it.
-  wider = join(stroke + [speck], 1.5, 60.0)
-  expect wider.chains == [stroke[..4].list(), [speck] + stroke[4..]]
-  expect wider.junctions == [junction(speck, at(3.0, 0.0), :sharp_turn)]
 }
 
 test "strays that lose their first choice don't pair up with each other" {
   (stroke, specks) = (line(at(0.0, 0.0), 1.0, 0.0, 9), [at(2.0, 1.5), at(6.0, 1.5)].list())
   curves = join(stroke + specks, 5.0)
   expect curves.chains == [stroke] and curves.strays == specks
+}
+
+test "a square corner isn't cut off to get around the turn limit" {
+  (down, across) = (line(at(0.0, 0.0), 0.0, 1.0, 4), line(at(1.0, 0.0), 1.0, 0.0, 4))
+  expect join(down + across, 1.5).chains == [down, across]
 }
