@@ -10,6 +10,7 @@ import ./src/junctions
 import ./src/limits as curve_limits
 import ./src/linking
 import ./src/links
+import ./src/renaming
 import ./src/tracing
 
 pub type Point = geometry.Point
@@ -60,22 +61,66 @@ pub fn join<T: Copy>(points: [T], position: fn(T) -> Point, limits: Limits) -> C
 
 // Like `join`, but names each point by its index in `positions`.
 pub fn join_indexes(positions: [Point], limits: Limits) -> Curves<Int> fails InvalidInput {
+  claim succeeds
+    == (limits.max_gap >= 0.0
+      and 0.0 <= limits.max_turn_degrees <= 180.0
+      and every point in positions { point.is_finite() })
+
+  // Each point is placed once, or else is set aside once.
+  claim if succeeds {
+    every index: Int {
+      times_placed(result, index) + distinct.count_among(result.duplicates, index)
+        == Int(0 <= index < positions.size)
+    }
+  }
+
+  // No position is placed twice, and a point is only set aside for an earlier one that's placed.
+  claim if succeeds {
+    every j in 0..positions.size {
+      every i in 0..j {
+        times_placed(result, i) == 0 or times_placed(result, j) == 0 or positions[i] != positions[j]
+      }
+    }
+  }
+
+  claim if succeeds {
+    every each in result.duplicates {
+      each.original < each.point
+        and positions[each.point] == positions[each.original]
+        and times_placed(result, each.original) == 1
+    }
+  }
+
   if not limits.max_gap >= 0.0 { fail :gap_limit }
   if not 0.0 <= limits.max_turn_degrees <= 180.0 { fail :turn_limit }
   if positions.find_where(point => not point.is_finite()) is some(index) { fail :not_finite(index) }
 
   found = distinct.find(positions)
   dots = found.firsts.map(index => distinct.without_negative_zero(positions[index]))
+  named = renaming.rename(connect(dots, limits), found.firsts)
+  Curves { ..named, duplicates: found.duplicates }
+}
+
+// Returns the curves through `dots`, which are distinct and in order, by their indexes in that
+// list.
+fn connect(take dots: List<Point>, limits: Limits) -> Curves<Int> {
+  claim every dot: Int { times_placed(result, dot) == Int(0 <= dot < (old dots).size) }
+
   outcome = linking.link(dots, limits)
   paths = tracing.follow(outcome.links)
-  by_dot = Curves {
+  Curves {
     chains: paths.chains,
     loops: paths.loops,
     strays: paths.strays,
     junctions: junctions.find(outcome.links, outcome.refused),
   }
+}
 
-  Curves { ..by_dot.map(dot => found.firsts[dot]), duplicates: found.duplicates }
+// How often a point appears in the chains, the loops and the strays together.
+pub spec fn times_placed(curves: Curves<Int>, index: Int) -> Int {
+  tracing.count_in(curves.chains, index)
+    + tracing.count_in(curves.loops, index)
+    + curves.strays.count_of(index)
 }
 
 // Returns the same curves, with each point replaced by what `convert` makes of it.

@@ -9,9 +9,53 @@ pub data Duplicate<T> { point: T, original: T }
 // `firsts` has the index of the first point at each position, in order of x and then y.
 pub data Distinct { firsts: List<Int> = [], duplicates: List<Duplicate<Int>> = [] }
 
+pub spec fn count_among(duplicates: [Duplicate<Int>], index: Int) -> Int {
+  duplicates.count(each => each.point == index)
+}
+
 pub fn find(positions: [Point]) -> Distinct {
+  require every point in positions { point.is_finite() }
+
+  claim every index in result.firsts { 0 <= index < positions.size }
+  claim every j in 0..result.firsts.size {
+    every i in 0..j {
+      positions[result.firsts[i]].is_before(positions[result.firsts[j]])
+    }
+  }
+
+  claim every each in result.duplicates {
+    0 <= each.original < each.point < positions.size
+      and positions[each.point] == positions[each.original]
+      and result.firsts.has(each.original)
+  }
+
+  claim every index: Int {
+    result.firsts.count_of(index) + count_among(result.duplicates, index)
+      == Int(0 <= index < positions.size)
+  }
+
   var found = Distinct {}
-  for index in positions.sorted_indexes((a, b) => a.is_before(b)) {
+  order = positions.sorted_indexes((a, b) => a.is_before(b))
+  prove is_strict_weak_order(positions, (a, b) => a.is_before(b))
+  for done, index in order {
+    invariant every each in found.firsts { order[..done].has(each) }
+    invariant every j in 0..found.firsts.size {
+      every i in 0..j {
+        positions[found.firsts[i]].is_before(positions[found.firsts[j]])
+      }
+    }
+
+    invariant every each in found.duplicates {
+      0 <= each.original < each.point < positions.size
+        and positions[each.point] == positions[each.original]
+        and found.firsts.has(each.original)
+    }
+
+    invariant every each: Int {
+      found.firsts.count_of(each) + count_among(found.duplicates, each)
+        == Int(order[..done].has(each))
+    }
+
     if found.firsts.last() is some(original) and positions[original] == positions[index] {
       found.duplicates.push(Duplicate { point: index, original })
     } else {

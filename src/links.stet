@@ -42,6 +42,7 @@ pub type Links {
   pub readonly limits: Limits,
   pub readonly neighbors: List<Neighbors>,
 }
+  claim @neighbors.size == @dots.size
 
 pub fn Links.new(take dots: List<Point>, limits: Limits) -> Links {
   neighbors = List.filled(dots.size, Neighbors.zero)

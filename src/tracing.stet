@@ -5,16 +5,31 @@ import ./links { Links }
 
 pub data Paths { chains: List<List<Int>> = [], loops: List<List<Int>> = [], strays: List<Int> = [] }
 
+pub spec fn count_in(paths: [List<Int>], dot: Int) -> Int { paths.sum(path => path.count_of(dot)) }
+
+pub spec fn Paths.count_of(self, dot: Int) -> Int {
+  count_in(@chains, dot) + count_in(@loops, dot) + @strays.count_of(dot)
+}
+
+spec fn is_marked(is_seen: [Bool], dot: Int) -> Bool { 0 <= dot < is_seen.size and is_seen[dot] }
+
 // The dots have to be in order of position. Then a chain starts at its earlier end, and a loop
 // starts at its earliest dot and runs counterclockwise.
 pub fn follow(links: Links) -> Paths {
+  claim every dot: Int { result.count_of(dot) == Int(0 <= dot < links.dots.size) }
+
   var paths = Paths {}, is_seen = List.filled(links.dots.size, false)
   for dot in 0..links.dots.size {
+    invariant every each: Int { paths.count_of(each) == Int(is_marked(is_seen, each)) }
+
     if links.has_room(dot) and not is_seen[dot] { paths.add(links, walk(links, dot, edit is_seen)) }
   }
 
   // What's left has no ends, so it's all loops.
   for dot in 0..links.dots.size {
+    invariant every each: Int { paths.count_of(each) == Int(is_marked(is_seen, each)) }
+    invariant every each in 0..dot { is_seen[each] }
+
     if not is_seen[dot] { paths.add(links, walk(links, dot, edit is_seen)) }
   }
 
@@ -22,6 +37,10 @@ pub fn follow(links: Links) -> Paths {
 }
 
 fn Paths.add(edit self, links: Links, take path: List<Int>) {
+  claim every dot: Int {
+    @count_of(dot) == (old self).count_of(dot) + (old path).count_of(dot)
+  }
+
   if path.size == 1 {
     @strays.push(path[0])
   } else if path.size >= 3 and links.neighbors[path[path.size - 1]].has(path[0]) {
@@ -33,9 +52,23 @@ fn Paths.add(edit self, links: Links, take path: List<Int>) {
 
 // Returns the dots from `start` on, as far as there are unseen ones, and marks them as seen.
 fn walk(links: Links, start: Int, edit is_seen: [Bool]) -> List<Int> {
+  require not is_seen[start]
+
+  claim is_seen[start]
+  claim every dot: Int {
+    Int(is_marked(is_seen, dot)) == Int(is_marked(old is_seen, dot)) + result.count_of(dot)
+  }
+
   var path: List<Int> = [start], at = start
   is_seen[start] = true
   while next_unseen(links, at, is_seen) is some(next) {
+    invariant is_seen[start]
+    invariant every dot: Int {
+      Int(is_marked(is_seen, dot)) == Int(is_marked(old is_seen, dot)) + path.count_of(dot)
+    }
+
+    decreases is_seen.count(seen => not seen)
+
     is_seen[next] = true
     path.push(next)
     at = next

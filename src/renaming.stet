@@ -1,0 +1,59 @@
+// Replaces each dot with its name, which is its index in the caller's input.
+
+import /dots { Curves, times_placed }
+import ./tracing { count_in }
+
+pub fn rename(curves: Curves<Int>, names: [Int]) -> Curves<Int> {
+  proved require names.all_distinct(name => name)
+  proved require every dot: Int { times_placed(curves, dot) == Int(0 <= dot < names.size) }
+
+  claim every name: Int { times_placed(result, name) == names.count_of(name) }
+
+  named = curves.map(dot => names[dot])
+  prove are_renamed(named.chains, curves.chains, names)
+  prove are_renamed(named.loops, curves.loops, names)
+  prove is_renamed(named.strays, curves.strays, names)
+  prove every name: Int {
+    times_placed(named, name) == times_placed(curves, dot_named(names, name))
+  } by {
+    paths_keep_count(named.chains, curves.chains, names, name)
+    paths_keep_count(named.loops, curves.loops, names, name)
+    path_keeps_count(named.strays, curves.strays, names, name)
+  }
+
+  named
+}
+
+spec fn is_renamed(named: [Int], path: [Int], names: [Int]) -> Bool {
+  named.size == path.size
+    and every i in 0..path.size { 0 <= path[i] < names.size and named[i] == names[path[i]] }
+}
+
+spec fn are_renamed(named: [List<Int>], paths: [List<Int>], names: [Int]) -> Bool {
+  named.size == paths.size and every i in 0..paths.size { is_renamed(named[i], paths[i], names) }
+}
+
+// Returns the dot that has this name, or -1.
+spec fn dot_named(names: [Int], name: Int) -> Int { names.find(name) else -1 }
+
+proof fn path_keeps_count(named: [Int], path: [Int], names: [Int], name: Int) {
+  require names.all_distinct(each => each), is_renamed(named, path, names)
+
+  claim named.count_of(name) == path.count_of(dot_named(names, name))
+
+  if path.size > 0 {
+    path_keeps_count(named[..path.size - 1], path[..path.size - 1], names, name)
+  }
+}
+
+proof fn paths_keep_count(named: [List<Int>], paths: [List<Int>], names: [Int], name: Int) {
+  require names.all_distinct(each => each), are_renamed(named, paths, names)
+
+  claim count_in(named, name) == count_in(paths, dot_named(names, name))
+
+  if paths.size > 0 {
+    last = paths.size - 1
+    paths_keep_count(named[..last], paths[..last], names, name)
+    path_keeps_count(named[last], paths[last], names, name)
+  }
+}
