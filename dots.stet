@@ -74,6 +74,8 @@ pub fn join_indexes(positions: [Point], limits: Limits) -> Curves<Int> fails Inv
     }
   }
 
+  claim if succeeds { keeps_limits(result, positions, limits) }
+
   // No position is placed twice, and a point is only set aside for an earlier one that's placed.
   claim if succeeds {
     every j in 0..positions.size {
@@ -96,8 +98,11 @@ pub fn join_indexes(positions: [Point], limits: Limits) -> Curves<Int> fails Inv
   if positions.find_where(point => not point.is_finite()) is some(index) { fail :not_finite(index) }
 
   found = distinct.find(positions)
-  dots = found.firsts.map(index => distinct.without_negative_zero(positions[index]))
-  named = renaming.rename(connect(dots, limits), found.firsts)
+  dots = found.firsts.map(index => positions[index])
+  spec sorted_dots = dots
+  by_dot = connect(dots, limits)
+  named = renaming.rename(by_dot, found.firsts)
+  proof renaming.limits_are_kept(named, positions, by_dot, sorted_dots, found.firsts, limits)
   Curves { ..named, duplicates: found.duplicates }
 }
 
@@ -105,6 +110,7 @@ pub fn join_indexes(positions: [Point], limits: Limits) -> Curves<Int> fails Inv
 // list.
 fn connect(take dots: List<Point>, limits: Limits) -> Curves<Int> {
   claim every dot: Int { times_placed(result, dot) == Int(0 <= dot < (old dots).size) }
+  claim keeps_limits(result, old dots, limits)
 
   outcome = linking.link(dots, limits)
   paths = tracing.follow(outcome.links)
@@ -114,6 +120,12 @@ fn connect(take dots: List<Point>, limits: Limits) -> Curves<Int> {
     strays: paths.strays,
     junctions: junctions.find(outcome.links, outcome.refused),
   }
+}
+
+// Whether every curve is long enough for its kind, with no gap or turn that's over the limits.
+pub spec fn keeps_limits(curves: Curves<Int>, positions: [Point], limits: Limits) -> Bool {
+  (every chain in curves.chains { chain.size >= 2 and limits.allows_chain(positions, chain) })
+    and every ring in curves.loops { limits.allows_loop(positions, ring) }
 }
 
 // How often a point appears in the chains, the loops and the strays together.

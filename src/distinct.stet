@@ -65,6 +65,3 @@ pub fn find(positions: [Point]) -> Distinct {
 
   found
 }
-
-// Turns -0.0 into 0.0. They're the same position, but would give bearings that round differently.
-pub fn without_negative_zero(point: Point) -> Point { Point { x: point.x + 0.0, y: point.y + 0.0 } }

@@ -21,7 +21,10 @@ pub fn length(dx: F64, dy: F64) -> F64 {
 }
 
 // Returns the direction from one point to another, from -180 to 180 degrees.
-pub fn bearing(from: Point, to: Point) -> F64 { (to.y - from.y).atan2(to.x - from.x).to_degrees() }
+pub fn bearing(from: Point, to: Point) -> F64 {
+  // Adding zero turns -0.0 into 0.0, so that equal positions give the very same bearing.
+  (to.y - from.y + 0.0).atan2(to.x - from.x + 0.0).to_degrees()
+}
 
 // Returns how far a path turns at a point that has neighbors on these two bearings. It's 0 degrees
 // if the path goes straight on, and 180 if it doubles back.

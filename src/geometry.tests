@@ -13,6 +13,10 @@ test "a turn runs from 0 for straight on to 180 for straight back" {
   expect turn(at(x, y), at(0.0, 0.0), at(-1.0, 0.0)).is_near(degrees, 1e-12)
 }
 
+test "the sign of a zero doesn't change a bearing" {
+  expect bearing(at(0.0, each(0.0, -0.0)), at(-1.0, each(0.0, -0.0))) == 180.0
+}
+
 test "a side is exact for points within a few roundings of the line" {
   step = 1.0.ldexp(-53)
   for i in 0..32 {
@@ -50,4 +54,9 @@ test "every two segments on a small grid cross just when whole numbers say so" {
       expect crosses == plain.segments_cross(a, b, c, d)
     }
   }
+}
+
+test "a distance and a turn are the same from either direction" (a: Point, b: Point, c: Point) {
+  if not (a.is_finite() and b.is_finite() and c.is_finite()) { return }
+  expect distance(a, b) == distance(b, a) and turn(a, b, c) == turn(c, b, a)
 }

@@ -44,6 +44,27 @@ pub type Links {
 }
   claim @neighbors.size == @dots.size
 
+  // A link is known at both of its ends, and is within the gap limit.
+  claim every dot in 0..@dots.size {
+    every other: Int {
+      if @neighbors[dot].has(other) {
+        0 <= other < @dots.size
+          and other != dot
+          and @neighbors[other].has(dot)
+          and @limits.allows_link(@dots[dot], @dots[other])
+      }
+    }
+  }
+
+  // The turn between a dot's two links is within the turn limit.
+  claim every dot in 0..@dots.size {
+    if @neighbors[dot] is :two(a, b) {
+      0 <= a < @dots.size
+        and 0 <= b < @dots.size
+        and @limits.allows_corner(@dots[a], @dots[dot], @dots[b])
+    }
+  }
+
 pub fn Links.new(take dots: List<Point>, limits: Limits) -> Links {
   neighbors = List.filled(dots.size, Neighbors.zero)
   Links { dots, limits, neighbors }
@@ -70,14 +91,27 @@ pub fn Links.conflict_at(self, dot: Int, other: Int) -> Conflict? {
   }
 }
 
+spec fn Links.can_take(self, dot: Int, other: Int) -> Bool {
+  if not (0 <= dot < @dots.size and 0 <= other < @dots.size) { return false }
+  match @neighbors[dot] {
+    :zero => true
+    :one(only) =>
+      0 <= only < @dots.size and @limits.allows_corner(@dots[only], @dots[dot], @dots[other])
+    :two(_, _) => false
+  }
+}
+
 pub fn Links.fits_both_ends(self, a: Int, b: Int) -> Bool {
+  claim if result { @can_take(a, b) and @can_take(b, a) }
+
   @conflict_at(a, b) is none and @conflict_at(b, a) is none
 }
 
 // Makes a link. It's up to the caller to see that it crosses no other.
 pub fn Links.add(edit self, pair: Pair) {
   require 0 <= pair.low < pair.high < @dots.size, not @neighbors[pair.low].has(pair.high)
-  require @length(pair) <= @limits.max_gap, @fits_both_ends(pair.low, pair.high)
+  require @length(pair) <= @limits.max_gap
+  proved require @can_take(pair.low, pair.high), @can_take(pair.high, pair.low)
 
   @neighbors[pair.low] = @neighbors[pair.low].and_also(pair.high)
   @neighbors[pair.high] = @neighbors[pair.high].and_also(pair.low)

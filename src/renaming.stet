@@ -1,6 +1,6 @@
 // Replaces each dot with its name, which is its index in the caller's input.
 
-import /dots { Curves, times_placed }
+import /dots { Curves, Limits, Point, keeps_limits, times_placed }
 import ./tracing { count_in }
 
 pub fn rename(curves: Curves<Int>, names: [Int]) -> Curves<Int> {
@@ -8,6 +8,8 @@ pub fn rename(curves: Curves<Int>, names: [Int]) -> Curves<Int> {
   proved require every dot: Int { times_placed(curves, dot) == Int(0 <= dot < names.size) }
 
   claim every name: Int { times_placed(result, name) == names.count_of(name) }
+  claim are_renamed(result.chains, curves.chains, names)
+    and are_renamed(result.loops, curves.loops, names)
 
   named = curves.map(dot => names[dot])
   prove are_renamed(named.chains, curves.chains, names)
@@ -55,5 +57,50 @@ proof fn paths_keep_count(named: [List<Int>], paths: [List<Int>], names: [Int], 
     last = paths.size - 1
     paths_keep_count(named[..last], paths[..last], names, name)
     path_keeps_count(named[last], paths[last], names, name)
+  }
+}
+
+spec fn are_names(names: [Int], dots: [Point], positions: [Point]) -> Bool {
+  names.size == dots.size and every dot in 0..dots.size {
+    0 <= names[dot] < positions.size and identical(positions[names[dot]], dots[dot])
+  }
+}
+
+proof fn path_keeps_limits(
+  named: [Int],
+  positions: [Point],
+  path: [Int],
+  dots: [Point],
+  names: [Int],
+  limits: Limits,
+) {
+  require are_names(names, dots, positions), is_renamed(named, path, names)
+
+  claim if limits.allows_chain(dots, path) { limits.allows_chain(positions, named) }
+  claim if limits.allows_loop(dots, path) { limits.allows_loop(positions, named) }
+
+  prove every i in 0..path.size { identical(positions[named[i]], dots[path[i]]) }
+}
+
+pub proof fn limits_are_kept(
+  named: Curves<Int>,
+  positions: [Point],
+  curves: Curves<Int>,
+  dots: [Point],
+  names: [Int],
+  limits: Limits,
+) {
+  require are_names(names, dots, positions), keeps_limits(curves, dots, limits)
+  require are_renamed(named.chains, curves.chains, names),
+    are_renamed(named.loops, curves.loops, names)
+
+  claim keeps_limits(named, positions, limits)
+
+  prove every i in 0..named.chains.size { limits.allows_chain(positions, named.chains[i]) } by {
+    path_keeps_limits(named.chains[i], positions, curves.chains[i], dots, names, limits)
+  }
+
+  prove every i in 0..named.loops.size { limits.allows_loop(positions, named.loops[i]) } by {
+    path_keeps_limits(named.loops[i], positions, curves.loops[i], dots, names, limits)
   }
 }

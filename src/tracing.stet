@@ -11,15 +11,63 @@ pub spec fn Paths.count_of(self, dot: Int) -> Int {
   count_in(@chains, dot) + count_in(@loops, dot) + @strays.count_of(dot)
 }
 
+pub spec fn Paths.are_allowed(self, links: Links) -> Bool {
+  (every path in @chains {
+    path.size >= 2 and links.limits.allows_chain(links.dots, path)
+  }) and every path in @loops { links.limits.allows_loop(links.dots, path) }
+}
+
+// Whether each dot of the path is linked to the next, and none comes twice.
+spec fn is_walk(links: Links, path: [Int]) -> Bool {
+  path.size >= 1
+    and (every dot in path { 0 <= dot < links.dots.size })
+    and (every i in 1..path.size { links.neighbors[path[i - 1]].has(path[i]) })
+    and path.all_distinct(dot => dot)
+}
+
+proof fn corner_is_allowed(links: Links, from: Int, at: Int, to: Int) {
+  require 0 <= from < links.dots.size, 0 <= at < links.dots.size, from != to
+  require links.neighbors[from].has(at), links.neighbors[at].has(to)
+
+  claim links.limits.allows_corner(links.dots[from], links.dots[at], links.dots[to])
+}
+
+proof fn walk_is_allowed(links: Links, path: [Int]) {
+  require is_walk(links, path)
+
+  claim links.limits.allows_chain(links.dots, path)
+  claim if path.size >= 3 and links.neighbors[path[path.size - 1]].has(path[0]) {
+    links.limits.allows_loop(links.dots, path)
+  }
+
+  prove every i in 2..path.size {
+    links.limits.allows_corner(
+      links.dots[path[i - 2]],
+      links.dots[path[i - 1]],
+      links.dots[path[i]],
+    )
+  } by {
+    corner_is_allowed(links, path[i - 2], path[i - 1], path[i])
+  }
+
+  last = path.size - 1
+  if path.size >= 3 and links.neighbors[path[last]].has(path[0]) {
+    corner_is_allowed(links, path[last - 1], path[last], path[0])
+    corner_is_allowed(links, path[last], path[0], path[1])
+  }
+}
+
 spec fn is_marked(is_seen: [Bool], dot: Int) -> Bool { 0 <= dot < is_seen.size and is_seen[dot] }
 
 // The dots have to be in order of position. Then a chain starts at its earlier end, and a loop
 // starts at its earliest dot and runs counterclockwise.
 pub fn follow(links: Links) -> Paths {
   claim every dot: Int { result.count_of(dot) == Int(0 <= dot < links.dots.size) }
+  claim result.are_allowed(links)
 
   var paths = Paths {}, is_seen = List.filled(links.dots.size, false)
   for dot in 0..links.dots.size {
+    invariant paths.are_allowed(links)
     invariant every each: Int { paths.count_of(each) == Int(is_marked(is_seen, each)) }
 
     if links.has_room(dot) and not is_seen[dot] { paths.add(links, walk(links, dot, edit is_seen)) }
@@ -27,6 +75,7 @@ pub fn follow(links: Links) -> Paths {
 
   // What's left has no ends, so it's all loops.
   for dot in 0..links.dots.size {
+    invariant paths.are_allowed(links)
     invariant every each: Int { paths.count_of(each) == Int(is_marked(is_seen, each)) }
     invariant every each in 0..dot { is_seen[each] }
 
@@ -37,10 +86,14 @@ pub fn follow(links: Links) -> Paths {
 }
 
 fn Paths.add(edit self, links: Links, take path: List<Int>) {
+  proved require is_walk(links, path), @are_allowed(links)
+
+  claim @are_allowed(links)
   claim every dot: Int {
     @count_of(dot) == (old self).count_of(dot) + (old path).count_of(dot)
   }
 
+  proof walk_is_allowed(links, path)
   if path.size == 1 {
     @strays.push(path[0])
   } else if path.size >= 3 and links.neighbors[path[path.size - 1]].has(path[0]) {
@@ -52,9 +105,9 @@ fn Paths.add(edit self, links: Links, take path: List<Int>) {
 
 // Returns the dots from `start` on, as far as there are unseen ones, and marks them as seen.
 fn walk(links: Links, start: Int, edit is_seen: [Bool]) -> List<Int> {
-  require not is_seen[start]
+  require is_seen.size == links.dots.size, not is_seen[start]
 
-  claim is_seen[start]
+  claim is_walk(links, result) and is_seen[start]
   claim every dot: Int {
     Int(is_marked(is_seen, dot)) == Int(is_marked(old is_seen, dot)) + result.count_of(dot)
   }
@@ -62,7 +115,8 @@ fn walk(links: Links, start: Int, edit is_seen: [Bool]) -> List<Int> {
   var path: List<Int> = [start], at = start
   is_seen[start] = true
   while next_unseen(links, at, is_seen) is some(next) {
-    invariant is_seen[start]
+    invariant is_walk(links, path) and path[path.size - 1] == at
+    invariant is_seen[start] and every dot in path { is_seen[dot] }
     invariant every dot: Int {
       Int(is_marked(is_seen, dot)) == Int(is_marked(old is_seen, dot)) + path.count_of(dot)
     }
