@@ -98,19 +98,17 @@ pub fn join_indexes(positions: [Point], limits: Limits) -> Curves<Int> fails Inv
   if positions.find_where(point => not point.is_finite()) is some(index) { fail :not_finite(index) }
 
   found = distinct.find(positions)
-  dots = found.firsts.map(index => positions[index])
-  spec sorted_dots = dots
-  by_dot = connect(dots, limits)
+  by_dot = connect(found.dots, limits)
   named = renaming.rename(by_dot, found.firsts)
-  proof renaming.limits_are_kept(named, positions, by_dot, sorted_dots, found.firsts, limits)
+  proof renaming.limits_are_kept(named, positions, by_dot, found.dots, found.firsts, limits)
   Curves { ..named, duplicates: found.duplicates }
 }
 
 // Returns the curves through `dots`, which are distinct and in order, by their indexes in that
 // list.
-fn connect(take dots: List<Point>, limits: Limits) -> Curves<Int> {
-  claim every dot: Int { times_placed(result, dot) == Int(0 <= dot < (old dots).size) }
-  claim keeps_limits(result, old dots, limits)
+fn connect(dots: [Point], limits: Limits) -> Curves<Int> {
+  claim every dot: Int { times_placed(result, dot) == Int(0 <= dot < dots.size) }
+  claim keeps_limits(result, dots, limits)
 
   outcome = linking.link(dots, limits)
   paths = tracing.follow(outcome.links)

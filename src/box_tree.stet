@@ -38,6 +38,8 @@ fn BoxTree.add_node(edit self, start: Int, end: Int) {
   }
 
   middle = start + half
+
+  // allow(may-not-terminate): each call halves the range.
   @add_node(start, middle)
   @nodes[index].second_child = @nodes.size
   @add_node(middle, end)
@@ -73,6 +75,7 @@ fn BoxTree.any_under(
     return @entries[node.start..node.end].any(entry => may_hold(entry.bounds) and accepts(entry.id))
   }
 
+  // allow(may-not-terminate): the tree is balanced, so it's under 64 levels deep.
   @any_under(index + 1, may_hold, accepts) or @any_under(node.second_child, may_hold, accepts)
 }
 
@@ -120,6 +123,7 @@ fn BoxTree.search_under(
   first = (index + 1, @nodes[index + 1].bounds.distance_to(nearest.from))
   second = (node.second_child, @nodes[node.second_child].bounds.distance_to(nearest.from))
   for (child, distance) in if second.1 < first.1 { [second, first] } else { [first, second] } {
+    // allow(may-not-terminate): the tree is balanced, so it's under 64 levels deep.
     if distance <= nearest.distance { @search_under(child, edit nearest, may_hold, accepts) }
   }
 }

@@ -6,8 +6,13 @@ import ./geometry { Point }
 // A point at the same position as an earlier one, which is its `original`.
 pub data Duplicate<T> { point: T, original: T }
 
-// `firsts` has the index of the first point at each position, in order of x and then y.
-pub data Distinct { firsts: List<Int> = [], duplicates: List<Duplicate<Int>> = [] }
+// `dots` has the distinct positions, in order, and `firsts` has the index of the first point at
+// each.
+pub data Distinct {
+  dots: List<Point> = [],
+  firsts: List<Int> = [],
+  duplicates: List<Duplicate<Int>> = [],
+}
 
 pub spec fn count_among(duplicates: [Duplicate<Int>], index: Int) -> Int {
   duplicates.count(each => each.point == index)
@@ -17,6 +22,8 @@ pub fn find(positions: [Point]) -> Distinct {
   require every point in positions { point.is_finite() }
 
   claim every index in result.firsts { 0 <= index < positions.size }
+  claim identical(result.dots, result.firsts.map(index => positions[index]))
+  claim is_rising(result.dots) and covers(result.dots, positions) and covers(positions, result.dots)
   claim every j in 0..result.firsts.size {
     every i in 0..j {
       positions[result.firsts[i]].is_before(positions[result.firsts[j]])
@@ -38,6 +45,10 @@ pub fn find(positions: [Point]) -> Distinct {
   order = positions.sorted_indexes((a, b) => a.is_before(b))
   prove is_strict_weak_order(positions, (a, b) => a.is_before(b))
   for done, index in order {
+    invariant every each in order[..done] {
+      any first in found.firsts { positions[first] == positions[each] }
+    }
+
     invariant every each in found.firsts { order[..done].has(each) }
     invariant every j in 0..found.firsts.size {
       every i in 0..j {
@@ -63,5 +74,46 @@ pub fn find(positions: [Point]) -> Distinct {
     }
   }
 
+  found.dots = found.firsts.map(index => positions[index])
+  prove every i in 0..positions.size {
+    any first in found.firsts { positions[first] == positions[i] }
+  }
+
   found
+}
+
+// The linking gets the same list of dots, whatever order the points were given in.
+pub proof fn shuffling_keeps_dots(given: [Point], shuffled: [Point]) {
+  require is_permutation(given, shuffled)
+  require every point in given { point.is_finite() }
+  require every point in shuffled { point.is_finite() }
+
+  claim find(given).dots == find(shuffled).dots
+
+  permutation_has_same_items(given, shuffled)
+  permutation_has_same_items(shuffled, given)
+  sorted_sets_agree(find(given).dots, find(shuffled).dots)
+}
+
+spec fn is_rising(dots: [Point]) -> Bool {
+  every j in 0..dots.size {
+    every i in 0..j { dots[i].is_before(dots[j]) }
+  }
+}
+
+spec fn covers(whole: [Point], some_points: [Point]) -> Bool {
+  every point in some_points {
+    any other in whole { other == point }
+  }
+}
+
+proof fn sorted_sets_agree(a: [Point], b: [Point]) {
+  require is_rising(a), is_rising(b), covers(a, b), covers(b, a)
+
+  claim a == b
+
+  if a.size > 0 and b.size > 0 {
+    prove a[a.size - 1] == b[b.size - 1]
+    sorted_sets_agree(a[..a.size - 1], b[..b.size - 1])
+  }
 }

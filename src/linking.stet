@@ -13,8 +13,8 @@ const rounds = 3
 
 pub data Outcome { links: Links, refused: List<Pair> }
 
-pub fn link(take dots: List<Point>, limits: Limits) -> Outcome {
-  claim identical(result.links.dots, old dots) and identical(result.links.limits, limits)
+pub fn link(dots: [Point], limits: Limits) -> Outcome {
+  claim identical(result.links.dots, dots) and identical(result.links.limits, limits)
 
   var crossings = Crossings(dots), links = Links(dots, limits), refused = List<Pair>()
   var tried = Set<Pair>(), lone = List<Pair>()
