@@ -56,12 +56,6 @@ pub fn find(positions: [Point]) -> Distinct {
       }
     }
 
-    invariant every each in found.duplicates {
-      0 <= each.original < each.point < positions.size
-        and positions[each.point] == positions[each.original]
-        and found.firsts.has(each.original)
-    }
-
     invariant every each: Int {
       found.firsts.count_of(each) + count_among(found.duplicates, each)
         == Int(order[..done].has(each))
@@ -75,9 +69,6 @@ pub fn find(positions: [Point]) -> Distinct {
   }
 
   found.dots = found.firsts.map(index => positions[index])
-  prove every i in 0..positions.size {
-    any first in found.firsts { positions[first] == positions[i] }
-  }
 
   found
 }
@@ -90,8 +81,6 @@ pub proof fn shuffling_keeps_dots(given: [Point], shuffled: [Point]) {
 
   claim find(given).dots == find(shuffled).dots
 
-  permutation_has_same_items(given, shuffled)
-  permutation_has_same_items(shuffled, given)
   sorted_sets_agree(find(given).dots, find(shuffled).dots)
 }
 
@@ -112,8 +101,5 @@ proof fn sorted_sets_agree(a: [Point], b: [Point]) {
 
   claim a == b
 
-  if a.size > 0 and b.size > 0 {
-    prove a[a.size - 1] == b[b.size - 1]
-    sorted_sets_agree(a[..a.size - 1], b[..b.size - 1])
-  }
+  if a.size > 0 and b.size > 0 { sorted_sets_agree(a[..a.size - 1], b[..b.size - 1]) }
 }

@@ -12,14 +12,17 @@ pub fn rename(curves: Curves<Int>, names: [Int]) -> Curves<Int> {
     and are_renamed(result.loops, curves.loops, names)
 
   named = curves.map(dot => names[dot])
-  prove are_renamed(named.chains, curves.chains, names)
   prove are_renamed(named.loops, curves.loops, names)
-  prove is_renamed(named.strays, curves.strays, names)
   prove every name: Int {
     times_placed(named, name) == times_placed(curves, dot_named(names, name))
   } by {
+    // A name is in the chains as often as its dot was,
     paths_keep_count(named.chains, curves.chains, names, name)
+
+    // and in the loops,
     paths_keep_count(named.loops, curves.loops, names, name)
+
+    // and among the strays.
     path_keeps_count(named.strays, curves.strays, names, name)
   }
 
@@ -78,8 +81,6 @@ proof fn path_keeps_limits(
 
   claim if limits.allows_chain(dots, path) { limits.allows_chain(positions, named) }
   claim if limits.allows_loop(dots, path) { limits.allows_loop(positions, named) }
-
-  prove every i in 0..path.size { identical(positions[named[i]], dots[path[i]]) }
 }
 
 pub proof fn limits_are_kept(

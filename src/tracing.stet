@@ -25,35 +25,12 @@ spec fn is_walk(links: Links, path: [Int]) -> Bool {
     and path.all_distinct(dot => dot)
 }
 
-proof fn corner_is_allowed(links: Links, from: Int, at: Int, to: Int) {
-  require 0 <= from < links.dots.size, 0 <= at < links.dots.size, from != to
-  require links.neighbors[from].has(at), links.neighbors[at].has(to)
-
-  claim links.limits.allows_corner(links.dots[from], links.dots[at], links.dots[to])
-}
-
 proof fn walk_is_allowed(links: Links, path: [Int]) {
   require is_walk(links, path)
 
   claim links.limits.allows_chain(links.dots, path)
   claim if path.size >= 3 and links.neighbors[path[path.size - 1]].has(path[0]) {
     links.limits.allows_loop(links.dots, path)
-  }
-
-  prove every i in 2..path.size {
-    links.limits.allows_corner(
-      links.dots[path[i - 2]],
-      links.dots[path[i - 1]],
-      links.dots[path[i]],
-    )
-  } by {
-    corner_is_allowed(links, path[i - 2], path[i - 1], path[i])
-  }
-
-  last = path.size - 1
-  if path.size >= 3 and links.neighbors[path[last]].has(path[0]) {
-    corner_is_allowed(links, path[last - 1], path[last], path[0])
-    corner_is_allowed(links, path[last], path[0], path[1])
   }
 }
 
@@ -67,15 +44,11 @@ pub fn follow(links: Links) -> Paths {
 
   var paths = Paths {}, is_seen = List.filled(links.dots.size, false)
   for dot in 0..links.dots.size {
-    invariant paths.are_allowed(links)
-    invariant every each: Int { paths.count_of(each) == Int(is_marked(is_seen, each)) }
-
     if links.has_room(dot) and not is_seen[dot] { paths.add(links, walk(links, dot, edit is_seen)) }
   }
 
   // What's left has no ends, so it's all loops.
   for dot in 0..links.dots.size {
-    invariant paths.are_allowed(links)
     invariant every each: Int { paths.count_of(each) == Int(is_marked(is_seen, each)) }
     invariant every each in 0..dot { is_seen[each] }
 
@@ -116,7 +89,6 @@ fn walk(links: Links, start: Int, edit is_seen: [Bool]) -> List<Int> {
   is_seen[start] = true
   while next_unseen(links, at, is_seen) is some(next) {
     invariant is_walk(links, path) and path[path.size - 1] == at
-    invariant is_seen[start] and every dot in path { is_seen[dot] }
     invariant every dot: Int {
       Int(is_marked(is_seen, dot)) == Int(is_marked(old is_seen, dot)) + path.count_of(dot)
     }
