@@ -21,7 +21,8 @@ pub spec fn Limits.allows_link(self, a: Point, b: Point) -> Bool {
 }
 
 pub spec fn Limits.allows_corner(self, from: Point, at: Point, to: Point) -> Bool {
-  @allows_turn(geometry.turn(from, at, to)) or @allows_turn(geometry.turn(to, at, from))
+  most = @max_turn_degrees + 1e-9
+  geometry.turn(from, at, to) <= most or geometry.turn(to, at, from) <= most
 }
 
 // Whether each link and each turn is allowed, along a path of indexes into `points`.
