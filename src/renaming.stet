@@ -1,6 +1,6 @@
 // Replaces each dot with its name, which is its index in the caller's input.
 
-import /dots { Curves, Limits, Point, keeps_limits, times_placed }
+import ../dots { Curves, Limits, Point, keeps_limits, times_placed }
 import ./tracing { count_in }
 
 pub fn rename(curves: Curves<Int>, names: [Int]) -> Curves<Int> {
