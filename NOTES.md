@@ -11,3 +11,13 @@
 4. No link is longer than my gap limit.
 5. No curve turns more sharply than my turn limit.
 6. I get the same curves whatever order my points come in.
+
+## Other rules
+- Points that tie for nearest are all proposed, so a tie shows up as a junction if they can't all be linked.
+- Of two links that score the same, the shorter wins, and then the one whose ends have the smaller x and y. So rotating a symmetric input may change its curves.
+- The opposite side ends at a right angle. A turn limit over 90 degrees lets a sharper corner be made, but doesn't widen that search.
+- A link that nothing carries on is made only if it was proposed in the first round. So strays that lose their first choice don't pair up with each other.
+- A refused link is marked at each end that can't take it, or at both ends if its only fault is a crossing. A speck within the gap limit of a curve therefore puts a junction on the curve.
+- Each list in the result is in order of x and then y, going by the first point of each curve.
+- 0.0 and -0.0 are the same coordinate.
+- Two points whose distance overflows an F64 are never linked, even with no gap limit.

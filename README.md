@@ -1,2 +1,72 @@
 # dots
-Recovers open and closed curves from an unordered scatter of points.
+Recovers open and closed curves from an unordered scatter of points, such as an edge detector or a scanner delivers. It separates nearby strands, and marks the places where the right connection is doubtful.
+
+Add it to your program with `stet add PATH/TO/THIS/FOLDER local/dots`.
+
+```stet
+import local/dots
+
+data Pixel { column: Int, row: Int }
+
+fn show(pixels: [Pixel]) -> Text { pixels.map(pixel => "{pixel.column},{pixel.row}").join(" ") }
+
+fn main() {
+  scatter = [(3, 2), (7, 0), (0, 1), (2, 0), (9, 9), (1, 3), (6, 0), (3, 1), (1, 0), (8, 1), (0, 2), (2, 3)]
+  pixels = scatter.map(((column, row)) => Pixel { column, row })
+
+  limits = dots.Limits { max_gap: 1.5, max_turn_degrees: 60.0 }
+  curves = dots.join(pixels, pixel => dots.Point { x: F64(pixel.column), y: F64(pixel.row) }, limits)
+
+  for ring in curves.loops { Console.print("loop: {show(ring)}") }
+  for chain in curves.chains { Console.print("chain: {show(chain)}") }
+  Console.print("strays: {show(curves.strays)}")
+  for junction in curves.junctions { Console.print("doubtful: {show([junction.point])}") }
+}
+```
+```text
+loop: 0,1 1,0 2,0 3,1 3,2 2,3 1,3 0,2
+chain: 6,0 7,0 8,1
+strays: 9,9
+```
+
+demo/main.stet draws a larger scatter and its curves: `stet build demo/main.stet -o tmp/demo && tmp/demo > tmp/demo.svg`.
+
+## The calls
+`join(points, position, limits)` returns your own points. `join_indexes(positions, limits)` returns their indexes, which suits points that are large or can't be copied. Both fail with `InvalidInput` if a coordinate isn't finite or a limit is out of range.
+
+| `Limits` | |
+|-|-|
+| `max_gap` | The longest that a link may be, from 0 to infinity. Two or three times the usual spacing of the samples is a good start. |
+| `max_turn_degrees` | How far a curve may bend at one point, from 0 to 180. It's 60 by default. Use 90 for square corners, and less to keep close strands apart. |
+
+| `Curves` | |
+|-|-|
+| `chains` | Open curves of two or more points, each from its end with the smaller x (or else y). |
+| `loops` | Closed curves of three or more points, each from its point with the smallest x (or else y), counterclockwise if y points up. The first point isn't repeated. |
+| `strays` | Points with no link. |
+| `junctions` | Points where a link was proposed and refused. Each lists its `rivals`, with the `conflict`: `:branch` (it has two links already), `:sharp_turn` or `:crossing`. |
+| `duplicates` | Points that were set aside because an earlier one, their `original`, has exactly the same position. |
+
+## How it works
+1. Each point proposes a link to its nearest neighbor, and to the nearest on the opposite side. If one of those leads to a dead end, it also proposes a straighter way past.
+2. A link scores for each end that proposed it, and for how smoothly other links carry it on. Links are made from the best down, and one that breaks a rule is refused and marked as a junction.
+3. Points that still have room try again, twice. A link that nothing carries on waits until last, since it may be a rung between two strands.
+
+Strands come apart best when they're farther from each other than their samples are. Closer ones often do, but expect junctions along them. Links never cross, so where two outlines do, they're cut or turned aside.
+
+A million points take 6 to 18 seconds on one core, and under 1 GB (bench/main.stet). A gap limit far above the spacing can be slower: pure noise with no gap limit and a turn limit of 1 degree takes 100 seconds.
+
+## What's proved
+These are proved of `join_indexes`, for every call that returns. That `join` swaps each index for its point is only tested.
+- It fails just when a coordinate or a limit is invalid.
+- Every distinct position is in exactly one chain, one loop or the strays, and only once, so no point has more than two links. Every other point is listed as a duplicate of the first one at its position.
+- No turn is over the limit by more than a billionth of a degree, even where a loop closes.
+- No link is over the gap limit. This one is checked on every call, as each link is made, and the proof carries it through to the result.
+- Shuffling the input doesn't change the sorted list of positions, which is all that the linking is given. That the whole result stays the same is tested.
+
+Lengths and angles are as the package measures them in F64, and those formulas are only tested.
+
+## What's only tested
+- No two links cross or touch, apart from sharing an end. The package tests this with exact arithmetic, and the tests try every pair of links on generated scatters.
+- The right links and junctions are chosen. The tests recover known shapes, and compare the package with a plain version that tries every pair.
+- The order of the results, and that no call panics.
