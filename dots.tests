@@ -13,6 +13,12 @@ test "points come back as the caller's own type, with repeats set aside" {
   expect curves.duplicates == [Duplicate { point: again, original: b }]
 }
 
+test "duplicates are in order of position, and then in the order that they were given" {
+  (left, right) = (at(0.0, 0.0), at(9.0, 0.0))
+  curves = join_indexes([right, right, left, right, left], Limits { max_gap: 1.0 })
+  expect curves.duplicates.map(each => (each.point, each.original)) == [(4, 2), (1, 0), (3, 0)]
+}
+
 test "no points make no curves, one is a stray, and two are a chain" {
   limits = Limits { max_gap: F64.infinity() }
   expect join_indexes([], limits) == Curves<Int> {}

@@ -55,6 +55,11 @@ fn expect_standard_order(curves: Curves<Pixel>) {
   expect curves.chains.map(chain => place(chain[0])).is_sorted()
   expect curves.loops.map(ring => place(ring[0])).is_sorted()
     and curves.strays.map(place).is_sorted()
+  expect curves.duplicates.map(each => place(each.point)).is_sorted()
+
+  // A point has only one junction, which names each rival once.
+  expect is_rising(curves.junctions.map(each => each.point))
+  expect curves.junctions.all(each => is_rising(each.rivals.map(rival => rival.point)))
   for ring in curves.loops {
     expect ring.map(place).min() == place(ring[0])
 
@@ -83,6 +88,10 @@ fn expect_true_junctions(curves: Curves<Pixel>, gap: Int) {
 }
 
 fn place(pixel: Pixel) -> (Int, Int) { (pixel.x, pixel.y) }
+
+fn is_rising(pixels: [Pixel]) -> Bool {
+  every i in 1..pixels.size { place(pixels[i - 1]) < place(pixels[i]) }
+}
 
 fn expect_rules(pixels: [Pixel], seed: u32, scale: F64 = 1.0) {
   var rng = random.new(seed)
