@@ -1,7 +1,7 @@
 // A plain version of the whole method, which tries every pair and has no trees. The package has to
-// make the same links and refuse the same ones.
+// make the same links, and mark the refused ones at the same ends for the same reasons.
 
-import dots { Limits }
+import dots { Conflict, Junction, Limits, Rival }
 import random
 import ./plain { Pixel }
 
@@ -118,6 +118,24 @@ fn Model.run(edit self) {
   for pair in waiting { @try_link(pair) }
 }
 
+// Why a refused link is marked at `dot`, if it is. This goes by the finished curves.
+fn Model.mark(self, dot: Int, other: Int) -> Conflict? {
+  if partners(@made, dot).size == 2 { return :branch }
+  if not @takes(dot, other) { return :sharp_turn }
+  if @takes(other, dot) { :crossing } else { none }
+}
+
+fn Model.junctions(self) -> List<Junction<Int>> {
+  junctions = List.filled_by(@pixels.size, dot => {
+    rivals = partners(@refused, dot)
+      .sorted()
+      .filter_map(other => Rival { point: other, conflict: try @mark(dot, other) })
+    Junction { point: dot, rivals }
+  })
+
+  junctions.filter(each => not each.rivals.is_empty())
+}
+
 test "the package agrees with the plain version" (seed: u32) {
   var rng = random.new(seed)
   width = [5, 12, 1000][rng.below(3)]
@@ -139,4 +157,5 @@ test "the package agrees with the plain version" (seed: u32) {
   marked =
     curves.junctions.flat_map(each => each.rivals.map(rival => pair_of(each.point, rival.point)))
   expect Set.of(marked) == Set.of(model.refused)
+  expect curves.junctions == model.junctions()
 }
