@@ -1,4 +1,7 @@
+import random
+import /tests/exact
 import /tests/plain { Cell, Pixel }
+import /tests/scans { Scan }
 
 fn at(x: F64, y: F64) -> Point { Point { x, y } }
 
@@ -59,4 +62,16 @@ test "every two segments on a small grid cross just when whole numbers say so" {
 test "a distance and a turn are the same from either direction" (a: Point, b: Point, c: Point) {
   if not (a.is_finite() and b.is_finite() and c.is_finite()) { return }
   expect distance(a, b) == distance(b, a) and turn(a, b, c) == turn(c, b, a)
+}
+
+test "sides and crossings are exact on coordinates that round" (scan: Scan, seed: u32) {
+  var rng = random.new(seed)
+  points = scan.draw(edit rng, 8)
+  for _ in 0..40 {
+    [a, b, c, d] = List.filled_by(4, _ => points[rng.below(8)]) else panic("there are four")
+    expect side(a, b, c) == exact.signed_area(a, b, c).sign()
+    if a != b and c != d {
+      expect Segment(a, b).crosses(Segment(c, d)) == exact.segments_cross(a, b, c, d)
+    }
+  }
 }
