@@ -1,16 +1,20 @@
 // A plain version of the whole method, which tries every pair and has no trees. The package has to
 // make the same links, and mark the refused ones at the same ends for the same reasons.
 
-import dots { Conflict, Junction, Limits, Rival }
+import dots { Conflict, Junction, Limits, Point, Rival }
 import random
+import ./exact
 import ./plain { Pixel }
+import ./scans { Scan }
 
-// Two indexes into the sorted pixels, with the smaller first.
+const max_turns: List<F64> = [0.0, 20.0, 45.0, 60.0, 90.0, 150.0, 180.0]
+
+// Two indexes into the sorted points, with the smaller first.
 type Pair = (Int, Int)
 
 type Model {
-  pixels: List<Pixel>,
-  gap: Int,
+  points: List<Point>,
+  gap: F64,
   max_turn: F64,
   made: List<Pair> = [],
   refused: List<Pair> = [],
@@ -23,10 +27,16 @@ fn partners(pairs: [Pair], dot: Int) -> List<Int> {
   pairs.filter_map(((a, b)) => if a == dot { b } else if b == dot { a } else { none })
 }
 
-fn Model.square(self, a: Int, b: Int) -> Int { plain.squared_distance(@pixels[a], @pixels[b]) }
+fn Model.length(self, a: Int, b: Int) -> F64 {
+  (dx, dy) = (@points[a].x - @points[b].x, @points[a].y - @points[b].y)
+  (dx * dx + dy * dy).sqrt()
+}
 
 fn Model.angle(self, from: Int, to: Int) -> F64 {
-  F64(@pixels[to].y - @pixels[from].y).atan2(F64(@pixels[to].x - @pixels[from].x)).to_degrees()
+  (dx, dy) = (@points[to].x - @points[from].x, @points[to].y - @points[from].y)
+
+  // Straight back along the x axis is 180 degrees, whichever sign the zero has.
+  if dy == 0.0 and dx < 0.0 { 180.0 } else { dy.atan2(dx).to_degrees() }
 }
 
 fn Model.turn(self, a: Int, at: Int, b: Int) -> F64 {
@@ -39,13 +49,13 @@ fn Model.takes(self, dot: Int, other: Int) -> Bool {
 }
 
 fn Model.nearest(self, dot: Int, among: [Int]) -> List<Int> {
-  least = among.map(other => @square(dot, other)).min()
-  among.filter(other => @square(dot, other) == least)
+  least = among.map(other => @length(dot, other)).min()
+  among.filter(other => @length(dot, other) == least)
 }
 
 fn Model.open_to(self, dot: Int) -> List<Int> {
-  List.filled_by(@pixels.size, i => i).filter(other => {
-    0 < @square(dot, other) <= @gap * @gap
+  List.filled_by(@points.size, i => i).filter(other => {
+    0.0 < @length(dot, other) <= @gap
       and not @tried.has(pair_of(dot, other))
       and @takes(dot, other)
       and @takes(other, dot)
@@ -71,8 +81,20 @@ fn Model.onward(self, dot: Int, other: Int, proposed: [Pair]) -> (F64, Int)? {
   linked = partners(@made, dot)
   ways = if linked.is_empty() { partners(proposed, dot) } else { linked }
   allowed = ways.filter(each => each != other and @turn(each, dot, other) <= @max_turn + 1e-9)
-  best = try allowed.min_by(each => (@turn(each, dot, other), @angle(dot, each)))
+  best = try allowed.min_by(each => {
+    (@turn(each, dot, other), not @flanks(dot, other, allowed).has(each), @angle(dot, each))
+  })
+
   (@turn(best, dot, other), best)
+}
+
+// Of a dot's links, the two on either side of straight on. Two bearings that differ in their last
+// digits can round to the same turn, and then the one that's really straighter wins.
+fn Model.flanks(self, dot: Int, other: Int, ways: [Int]) -> [Int; 2] {
+  back = @angle(dot, other)
+  straight_on = if back > 0.0 { back - 180.0 } else { back + 180.0 }
+  around = (ways + [other]).sorted_by(each => (@angle(dot, each) < straight_on, @angle(dot, each)))
+  [around[0], around[around.size - 1]]
 }
 
 fn Model.bypasses(self, dot: Int, proposed: [Pair]) -> List<Pair> {
@@ -89,7 +111,7 @@ fn Model.bypasses(self, dot: Int, proposed: [Pair]) -> List<Pair> {
 fn Model.try_link(edit self, pair: Pair) {
   (a, b) = pair
   crosses =
-    @made.any(((c, d)) => plain.segments_cross(@pixels[a], @pixels[b], @pixels[c], @pixels[d]))
+    @made.any(((c, d)) => exact.segments_cross(@points[a], @points[b], @points[c], @points[d]))
   if @takes(a, b) and @takes(b, a) and not crosses { @made.push(pair) } else { @refused.push(pair) }
 }
 
@@ -97,15 +119,15 @@ fn Model.run(edit self) {
   var waiting = List<Pair>()
   for round in 0..3 {
     votes = List
-      .filled_by(@pixels.size, i => i)
+      .filled_by(@points.size, i => i)
       .flat_map(dot => @choices(dot).map(other => pair_of(dot, other)))
-    bypasses = List.filled_by(@pixels.size, dot => @bypasses(dot, votes)).flatten()
+    bypasses = List.filled_by(@points.size, dot => @bypasses(dot, votes)).flatten()
     proposed = Set.of(votes + bypasses).keys()
     rated = proposed.map(pair => {
       turns = [pair, (pair.1, pair.0)].filter_map(((a, b)) => @onward(a, b, proposed))
       var score = if votes.count(vote => vote == pair) == 2 { 2.0 } else { 1.0 }
       for (turn, _) in turns { score += max(90.0 - turn, 0.0) / 45.0 }
-      (-score, @square(pair.0, pair.1), pair, turns.is_empty())
+      (-score, @length(pair.0, pair.1), pair, turns.is_empty())
     })
 
     for (_, _, pair, is_lone) in rated.sorted() {
@@ -126,7 +148,7 @@ fn Model.mark(self, dot: Int, other: Int) -> Conflict? {
 }
 
 fn Model.junctions(self) -> List<Junction<Int>> {
-  junctions = List.filled_by(@pixels.size, dot => {
+  junctions = List.filled_by(@points.size, dot => {
     rivals = partners(@refused, dot)
       .sorted()
       .filter_map(other => Rival { point: other, conflict: try @mark(dot, other) })
@@ -136,19 +158,14 @@ fn Model.junctions(self) -> List<Junction<Int>> {
   junctions.filter(each => not each.rivals.is_empty())
 }
 
-test "the package agrees with the plain version" (seed: u32) {
-  var rng = random.new(seed)
-  width = [5, 12, 1000][rng.below(3)]
-  gap = [width / 4, 2 * width][rng.below(2)]
-  max_turn = [0.0, 20.0, 45.0, 60.0, 90.0, 150.0, 180.0][rng.below(7)]
-  scatter = List.filled_by(rng.below(50), _ => Pixel { x: rng.below(width), y: rng.below(width) })
-  pixels = Set.of(scatter).keys().sorted_by(pixel => (pixel.x, pixel.y))
+fn expect_agreement(scatter: [Point], gap: F64, max_turn: F64) {
+  var points = scatter.sorted_by(point => (point.x, point.y))
+  points.dedup()
 
-  var model = Model { pixels, gap, max_turn }
+  var model = Model { points, gap, max_turn }
   model.run()
 
-  limits = Limits { max_gap: F64(gap), max_turn_degrees: max_turn }
-  curves = dots.join_indexes(pixels.map(pixel => pixel.point()), limits)
+  curves = dots.join_indexes(points, Limits { max_gap: gap, max_turn_degrees: max_turn })
   routes = curves.chains + curves.loops.map(ring => ring + [ring[0]])
   made =
     routes.flat_map(route => List.filled_by(route.size - 1, i => pair_of(route[i], route[i + 1])))
@@ -158,4 +175,40 @@ test "the package agrees with the plain version" (seed: u32) {
     curves.junctions.flat_map(each => each.rivals.map(rival => pair_of(each.point, rival.point)))
   expect Set.of(marked) == Set.of(model.refused)
   expect curves.junctions == model.junctions()
+}
+
+test "the package agrees with the plain version" (seed: u32) {
+  var rng = random.new(seed)
+  width = [5, 12, 1000][rng.below(3)]
+  gap = [width / 4, 2 * width][rng.below(2)]
+  max_turn = max_turns[rng.below(max_turns.size)]
+  scatter = List.filled_by(rng.below(50), _ => Pixel { x: rng.below(width), y: rng.below(width) })
+  expect_agreement(scatter.map(pixel => pixel.point()), F64(gap), max_turn)
+}
+
+test "the package agrees with the plain version on coordinates that round" (scan: Scan, seed: u32) {
+  var rng = random.new(seed)
+  gap = [0.1, 0.2, 0.5, 100.0][rng.below(4)]
+  max_turn = max_turns[rng.below(max_turns.size)]
+  count = rng.below(40)
+  expect_agreement(scan.draw(edit rng, count), gap, max_turn)
+}
+
+test "two bearings that round to the same turn are told apart" {
+  coordinates = [
+    (-0.3, -0.3),
+    (1.0999999999999999, -1.7000000000000002),
+    (1.0999999999999999, -1.7),
+    (1.3, -1.9000000000000001),
+    (1.7, -2.3),
+    (2.5000000000000004, -3.0999999999999996),
+    (3.5, -4.1000000000000005),
+    (4.3, -4.8999999999999995),
+    (4.300000000000001, -4.8999999999999995),
+    (5.5, -6.1000000000000005),
+    (5.5, -6.1),
+    (6.3, -6.8999999999999995),
+    (6.7, -7.3),
+  ]
+  expect_agreement(coordinates.map(((x, y)) => Point { x, y }), 100.0, 0.0)
 }
