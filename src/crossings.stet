@@ -1,11 +1,11 @@
-// Finds out whether a proposed link would cross one that's been made.
+// Remembers where the links run, so that a new one is compared only with those near it.
 
 import ./bounds { Bounds }
 import ./box_tree { BoxTree, Entry }
-import ./geometry { Point }
-import ./links { Links, Pair }
+import ./geometry { Point, Segment }
 
-// Each dot's rectangle in the tree covers its links to later dots. `slots` says where each dot is.
+// Each dot has a rectangle in the tree, which grows to cover its links. `slots` says where each dot
+// is.
 pub type Crossings { tree: BoxTree, slots: List<Int> }
 
 pub fn Crossings.new(dots: [Point]) -> Crossings {
@@ -19,19 +19,12 @@ pub fn Crossings.new(dots: [Point]) -> Crossings {
   Crossings { tree, slots }
 }
 
-// This has to be called for each link that's made.
-pub fn Crossings.note(edit self, links: Links, made: Pair) {
-  @tree.grow(@slots[made.low], Bounds.around(links.dots[made.low], links.dots[made.high]))
+// Files a link under one of its dots.
+pub fn Crossings.note(edit self, dot: Int, link: Segment) {
+  @tree.grow(@slots[dot], Bounds.around(link.start, link.end))
 }
 
-pub fn Crossings.blocks(self, links: Links, proposed: Pair) -> Bool {
-  segment = links.segment(proposed)
-  @tree.any(
-    bounds => bounds.may_meet(segment),
-    low => {
-      links.neighbors[low].any(
-        high => low < high and segment.crosses(links.segment(Pair { low, high }))
-      )
-    },
-  )
+// Returns true if `accepts` takes a dot that has a link near the segment.
+pub fn Crossings.any_near(self, segment: Segment, accepts: fn(Int) -> Bool) -> Bool {
+  @tree.any(bounds => bounds.may_meet(segment), accepts)
 }

@@ -1,6 +1,5 @@
 // Decides which of the proposed links are made.
 
-import ./crossings { Crossings }
 import ./geometry { Point }
 import ./limits { Limits }
 import ./links { Links, Pair }
@@ -16,12 +15,12 @@ pub data Outcome { links: Links, refused: List<Pair> }
 pub fn link(dots: [Point], limits: Limits) -> Outcome {
   claim identical(result.links.dots, dots) and identical(result.links.limits, limits)
 
-  var crossings = Crossings(dots), links = Links(dots, limits), refused = List<Pair>()
+  var links = Links(dots, limits), refused = List<Pair>()
   var tried = Set<Pair>(), lone = List<Pair>()
   for round in 0..rounds {
     ranked = proposals.ranked(links, tried)
     carried_on = ranked.filter(each => each.is_carried_on()).map(each => each.pair)
-    refused.append(settle(edit links, edit crossings, carried_on))
+    refused.append(settle(edit links, carried_on))
 
     // A link that nothing carries on may be a rung between two strands, so it waits until they've
     // had their chance. It's only worth making if it was a first choice.
@@ -35,20 +34,15 @@ pub fn link(dots: [Point], limits: Limits) -> Outcome {
     }
   }
 
-  refused.append(settle(edit links, edit crossings, lone))
+  refused.append(settle(edit links, lone))
   Outcome { links, refused }
 }
 
 // Makes each link in turn, unless it conflicts with one that's been made. Returns the others.
-fn settle(edit links: Links, edit crossings: Crossings, pairs: [Pair]) -> List<Pair> {
+fn settle(edit links: Links, pairs: [Pair]) -> List<Pair> {
   var refused = List<Pair>()
   for pair in pairs {
-    if links.fits_both_ends(pair.low, pair.high) and not crossings.blocks(links, pair) {
-      links.add(pair)
-      crossings.note(links, pair)
-    } else {
-      refused.push(pair)
-    }
+    if not links.try_add(pair) { refused.push(pair) }
   }
 
   refused

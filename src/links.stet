@@ -1,5 +1,6 @@
 // The links that have been made between dots. A dot is a distinct position, named by its index.
 
+import ./crossings { Crossings }
 import ./geometry { Point, Segment }
 import ./limits { Limits }
 
@@ -41,6 +42,7 @@ pub type Links {
   pub readonly dots: List<Point>,
   pub readonly limits: Limits,
   pub readonly neighbors: List<Neighbors>,
+  crossings: Crossings,
 }
   claim @neighbors.size == @dots.size
 
@@ -67,14 +69,15 @@ pub type Links {
 
 pub fn Links.new(take dots: List<Point>, limits: Limits) -> Links {
   neighbors = List.filled(dots.size, Neighbors.zero)
-  Links { dots, limits, neighbors }
+  crossings = Crossings(dots)
+  Links { dots, limits, neighbors, crossings }
 }
 
 pub fn Links.length(self, pair: Pair) -> F64 {
   geometry.distance(@dots[pair.low], @dots[pair.high])
 }
 
-pub fn Links.segment(self, pair: Pair) -> Segment { Segment(@dots[pair.low], @dots[pair.high]) }
+fn Links.segment(self, pair: Pair) -> Segment { Segment(@dots[pair.low], @dots[pair.high]) }
 
 pub fn Links.turn(self, from: Int, at: Int, to: Int) -> F64 {
   geometry.turn(@dots[from], @dots[at], @dots[to])
@@ -107,12 +110,21 @@ pub fn Links.fits_both_ends(self, a: Int, b: Int) -> Bool {
   @conflict_at(a, b) is none and @conflict_at(b, a) is none
 }
 
-// Makes a link. It's up to the caller to see that it crosses no other.
-pub fn Links.add(edit self, pair: Pair) {
+fn Links.is_blocked(self, proposed: Pair) -> Bool {
+  segment = @segment(proposed)
+  @crossings.any_near(segment, low => {
+    @neighbors[low].any(high => low < high and segment.crosses(@segment(Pair { low, high })))
+  })
+}
+
+// Makes a link, unless it conflicts with one that's been made. Returns whether it did.
+pub fn Links.try_add(edit self, pair: Pair) -> Bool {
   require 0 <= pair.low < pair.high < @dots.size, not @neighbors[pair.low].has(pair.high)
   require @length(pair) <= @limits.max_gap
-  proved require @can_take(pair.low, pair.high), @can_take(pair.high, pair.low)
 
+  if not @fits_both_ends(pair.low, pair.high) or @is_blocked(pair) { return false }
+  @crossings.note(pair.low, @segment(pair))
   @neighbors[pair.low] = @neighbors[pair.low].and_also(pair.high)
   @neighbors[pair.high] = @neighbors[pair.high].and_also(pair.low)
+  true
 }

@@ -6,7 +6,7 @@ import ./links { Pair }
 fn grid_with(pairs: [(Int, Int)]) -> Links {
   dots = List.filled_by(9, i => Point { x: F64(i / 3), y: F64(i % 3) })
   var grid = Links(dots, Limits { max_gap: 2.0, max_turn_degrees: 135.0 })
-  for (a, b) in pairs { grid.add(Pair(a, b)) }
+  for (a, b) in pairs { expect grid.try_add(Pair(a, b)) }
   grid
 }
 
@@ -26,4 +26,11 @@ test "a dot takes no third link, and none that turns too far" {
   expect grid.conflict_at(1, 4) == :branch
   expect grid.conflict_at(3, 8) == :sharp_turn
   expect grid.conflict_at(3, 4) is none and grid.conflict_at(4, 1) is none
+}
+
+test "a link that would cross or touch another isn't made" {
+  var grid = grid_with([(1, 7), (2, 5)])
+  before = copy grid.neighbors
+  expect not grid.try_add(each(Pair(3, 5), Pair(3, 4), Pair(4, 7)))
+  expect grid.neighbors == before and grid.try_add(Pair(5, 7))
 }
