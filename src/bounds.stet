@@ -5,6 +5,12 @@ import ./geometry { Point, Segment }
 // `low` has the least x and y, and `high` has the greatest.
 pub data Bounds { low: Point, high: Point }
 
+pub spec fn Bounds.has(self, point: Point) -> Bool { point.is_between(@low, @high) }
+
+pub spec fn Bounds.holds(self, segment: Segment) -> Bool {
+  @has(segment.start) and @has(segment.end)
+}
+
 pub fn Bounds.around(a: Point, b: Point) -> Bounds {
   Bounds { low: a, high: a }.union(Bounds { low: b, high: b })
 }
@@ -24,16 +30,18 @@ pub fn Bounds.distance_to(self, point: Point) -> F64 {
   if dx == 0.0 { dy } else if dy == 0.0 { dx } else { geometry.length(dx, dy) }
 }
 
-// Returns false only if the segment misses the rectangle.
+// Returns false only if the segment misses the rectangle, and so crosses nothing that's in it.
 pub fn Bounds.may_meet(self, segment: Segment) -> Bool {
+  claim every other: Segment {
+    if not result and @holds(other) { segment.is_clear_of(other) }
+  }
+
   (start, end) = (segment.start, segment.end)
   if end.x < @low.x or @high.x < start.x { return false }
   if max(start.y, end.y) < @low.y or @high.y < min(start.y, end.y) { return false }
 
   // A long, slanting segment misses most of its own rectangle, so try its line too.
-  (top_x, bottom_x) = if start.y < end.y { (@low.x, @high.x) } else { (@high.x, @low.x) }
-  geometry.clear_side(start, end, Point { x: top_x, y: @high.y }) >= 0
-    and geometry.clear_side(start, end, Point { x: bottom_x, y: @low.y }) <= 0
+  geometry.rectangle_side(start, end, @low, @high) == 0
 }
 
 // The region in which a path can go on from `apex` without turning too far. The three directions

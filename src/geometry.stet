@@ -1,5 +1,7 @@
 // Points in the plane, and the lengths, angles and sides between them.
 
+part proofs/geometry
+
 import big
 
 pub data Point { x: F64, y: F64 }
@@ -42,15 +44,72 @@ pub fn side(a: Point, b: Point, point: Point) -> Int {
 }
 
 // Like `side`, but also returns 0 if rounding leaves the answer in doubt.
-pub fn clear_side(a: Point, b: Point, point: Point) -> Int {
-  left = (b.x - a.x) * (point.y - a.y)
-  right = (b.y - a.y) * (point.x - a.x)
+fn clear_side(a: Point, b: Point, point: Point) -> Int {
+  clear_sign((b.x - a.x) * (point.y - a.y), (b.y - a.y) * (point.x - a.x))
+}
 
-  // The first term covers Shewchuk's bound on the rounding, and the second covers underflow. After
-  // an overflow, neither comparison holds.
-  error = 4e-16 * (left.abs() + right.abs()) + 1e-300
+fn clear_sign(left: F64, right: F64) -> Int {
+  error = rounding_error(left.abs(), right.abs())
   if left - right > error { 1 } else if right - left > error { -1 } else { 0 }
 }
+
+// The first term covers Shewchuk's bound on the rounding, and the second covers underflow. After an
+// overflow, no difference is greater than this.
+fn rounding_error(left: F64, right: F64) -> F64 { 4e-16 * (left + right) + 1e-300 }
+
+pub spec fn Point.is_between(self, low: Point, high: Point) -> Bool {
+  low.x <= @x <= high.x and low.y <= @y <= high.y
+}
+
+// Returns the side that all of the rectangle from `low` to `high` is on, or 0 if that's in doubt.
+pub fn rectangle_side(a: Point, b: Point, low: Point, high: Point) -> Int {
+  claim every point: Point {
+    if result != 0 and point.is_between(low, high) { clear_side(a, b, point) == result }
+  }
+
+  lefts = Span.of(b.x - a.x, low.y - a.y, high.y - a.y)
+  rights = Span.of(b.y - a.y, low.x - a.x, high.x - a.x)
+  prove every point: Point {
+    if clear_sign_of_spans(lefts, rights) != 0 and point.is_between(low, high) {
+      clear_side(a, b, point) == clear_sign_of_spans(lefts, rights)
+    }
+  } by {
+    prove low.y - a.y <= point.y - a.y <= high.y - a.y
+    prove low.x - a.x <= point.x - a.x <= high.x - a.x
+    sign_is_shared(lefts, rights, (b.x - a.x) * (point.y - a.y), (b.y - a.y) * (point.x - a.x))
+  }
+
+  clear_sign_of_spans(lefts, rights)
+}
+
+fn clear_sign_of_spans(lefts: Span, rights: Span) -> Int {
+  claim if result != 0 {
+    lefts.magnitude().is_finite() and rights.magnitude().is_finite()
+  }
+
+  error = rounding_error(lefts.magnitude(), rights.magnitude())
+  if lefts.least - rights.most > error {
+    1
+  } else if rights.least - lefts.most > error {
+    -1
+  } else {
+    0
+  }
+}
+
+// The range of a product. Rounding never swaps two numbers, so it's safe to try just the ends.
+data Span { least: F64, most: F64 }
+
+fn Span.of(factor: F64, from: F64, to: F64) -> Span {
+  claim every number: F64 {
+    if from <= number <= to and result.magnitude().is_finite() { result.has(factor * number) }
+  }
+
+  Span { least: min(factor * from, factor * to), most: max(factor * from, factor * to) }
+}
+
+spec fn Span.has(self, number: F64) -> Bool { @least <= number <= @most }
+fn Span.magnitude(self) -> F64 { max(@least.abs(), @most.abs()) }
 
 fn exact_side(a: Point, b: Point, point: Point) -> Int {
   left = exact_difference(b.x, a.x).times(exact_difference(point.y, a.y))
@@ -89,11 +148,32 @@ pub fn Segment.new(a: Point, b: Point) -> Segment {
 // Returns true if the two have any point in common, other than an end of both.
 pub fn Segment.crosses(self, other: Segment) -> Bool {
   if not (@start.is_before(other.end) and other.start.is_before(@end)) { return false }
-  if @start == other.start { return side(@start, @end, other.end) == 0 }
-  if @end == other.end { return side(@start, @end, other.start) == 0 }
+  if @is_below(other) or other.is_below(self) { return false }
+
+  // Either side would do here. Asking both lets a proof see that the order makes no difference.
+  if @start == other.start { return @side_of(other.end) == 0 and other.side_of(@end) == 0 }
+  if @end == other.end {
+    return @side_of(other.start) == 0 and other.side_of(@start) == 0
+  }
+
   @meets_line_of(other) and other.meets_line_of(self)
 }
 
+fn Segment.is_below(self, other: Segment) -> Bool {
+  max(@start.y, @end.y) < min(other.start.y, other.end.y)
+}
+
+fn Segment.side_of(self, point: Point) -> Int { side(@start, @end, point) }
+
 fn Segment.meets_line_of(self, other: Segment) -> Bool {
-  side(other.start, other.end, @start) * side(other.start, other.end, @end) <= 0
+  other.side_of(@start) * other.side_of(@end) <= 0
+}
+
+pub spec fn Segment.is_clear_of(self, other: Segment) -> Bool {
+  not @crosses(other) and not other.crosses(self)
+}
+
+pub proof fn crossing_is_mutual(first: Segment, second: Segment) {
+  require not first.crosses(second)
+  claim first.is_clear_of(second)
 }
