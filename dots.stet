@@ -107,6 +107,8 @@ pub fn join_indexes(positions: [Point], limits: Limits) -> Curves<Int> fails Inv
 // Returns the curves through `dots`, which are distinct and in order, by their indexes in that
 // list.
 fn connect(dots: [Point], limits: Limits) -> Curves<Int> {
+  proved require geometry.are_finite(dots)
+
   claim every dot: Int { times_placed(result, dot) == Int(0 <= dot < dots.size) }
   claim keeps_limits(result, dots, limits)
 

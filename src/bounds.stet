@@ -11,6 +11,16 @@ pub spec fn Bounds.holds(self, segment: Segment) -> Bool {
   @has(segment.start) and @has(segment.end)
 }
 
+pub spec fn Bounds.covers(self, other: Bounds) -> Bool {
+  @low.x <= other.low.x
+    and @low.y <= other.low.y
+    and other.high.x <= @high.x
+    and other.high.y <= @high.y
+}
+
+// False if it's inside out, or has a NaN.
+pub spec fn Bounds.is_valid(self) -> Bool { @low.x <= @high.x and @low.y <= @high.y }
+
 pub fn Bounds.around(a: Point, b: Point) -> Bounds {
   Bounds { low: a, high: a }.union(Bounds { low: b, high: b })
 }

@@ -15,52 +15,189 @@ type Node { bounds: Bounds, start: Int, end: Int, second_child: Int = 0 }
 fn Node.is_leaf(self) -> Bool { @end - @start <= leaf_size }
 
 pub type BoxTree { pub readonly entries: List<Entry>, nodes: List<Node> }
+  claim are_valid(@entries)
+  claim if @entries.is_empty() {
+    @nodes.is_empty()
+  } else {
+    is_subtree(@nodes, 0, 0, @entries.size)
+  }
+  claim every node in @nodes { node.covers(@entries) }
 
-pub fn BoxTree.new(take entries: List<Entry>) -> BoxTree {
-  var tree = BoxTree { entries, nodes: [] }
-  if not tree.entries.is_empty() { tree.add_node(0, tree.entries.size) }
-  tree
+pub spec fn are_valid(entries: [Entry]) -> Bool {
+  every entry in entries { entry.bounds.is_valid() }
 }
 
-fn BoxTree.add_node(edit self, start: Int, end: Int) {
-  var bounds = @entries[start].bounds
-  for entry in @entries[start..end] { bounds = bounds.union(entry.bounds) }
+spec fn Node.covers(self, entries: [Entry]) -> Bool {
+  0 <= @start < @end <= entries.size
+    and @bounds.is_valid()
+    and every slot in @start..@end { @bounds.covers(entries[slot].bounds) }
+}
 
-  index = @nodes.size
-  @nodes.push(Node { bounds, start, end })
-  if @nodes[index].is_leaf() { return }
+// Whether the nodes from `root` on are a tree over the entries from `start` to `end`.
+spec fn is_subtree(nodes: [Node], root: Int, start: Int, end: Int) -> Bool {
+  0 <= root < nodes.size
+    and nodes[root].start == start
+    and nodes[root].end == end
+    and (every i in root..nodes.size { start <= nodes[i].start < nodes[i].end <= end })
+    and (every i in root..nodes.size { nodes[i].is_leaf() or is_split(nodes, i) })
+    and every i in root..nodes.size {
+      every j in i + 1..nodes.size { not nodes[i].is_leaf() or nodes[i].end <= nodes[j].start }
+    }
+}
 
-  half = (end - start) / 2
-  if bounds.is_wide() {
-    sorted.select_nth(edit @entries[start..end], half, (a, b) => a.bounds.low.x < b.bounds.low.x)
-  } else {
-    sorted.select_nth(edit @entries[start..end], half, (a, b) => a.bounds.low.y < b.bounds.low.y)
+// Whether a node's two children share out its entries, with the first one's nodes in between.
+spec fn is_split(nodes: [Node], index: Int) -> Bool {
+  if not 0 <= index < nodes.size { return false }
+  second = nodes[index].second_child
+  index + 1 < second < nodes.size
+    and nodes[index + 1].start == nodes[index].start
+    and nodes[index + 1].end == nodes[second].start
+    and nodes[second].end == nodes[index].end
+    and every i in index + 1..second { nodes[i].end <= nodes[second].start }
+}
+
+pub fn BoxTree.new(take entries: List<Entry>) -> BoxTree {
+  proved require are_valid(entries)
+
+  claim is_permutation(result.entries, entries)
+
+  var nodes = List<Node>()
+  if not entries.is_empty() { add_node(edit nodes, edit entries, 0, entries.size) }
+  BoxTree { entries, nodes }
+}
+
+fn add_node(edit nodes: List<Node>, edit entries: [Entry], start: Int, end: Int) {
+  proved require 0 <= start < end <= entries.size, are_valid(entries)
+
+  claim are_valid(entries) and is_permutation(entries, old entries)
+  claim every slot in 0..entries.size {
+    start <= slot < end or identical(entries[slot], (old entries)[slot])
   }
 
-  middle = start + half
+  claim every box: Bounds {
+    if every slot in start..end { box.covers((old entries)[slot].bounds) } {
+      every slot in start..end { box.covers(entries[slot].bounds) }
+    }
+  }
 
-  // allow(may-not-terminate): each call halves the range.
-  @add_node(start, middle)
-  @nodes[index].second_child = @nodes.size
-  @add_node(middle, end)
+  claim is_subtree(nodes, old nodes.size, start, end)
+  claim every i in 0..old nodes.size { identical(nodes[i], (old nodes)[i]) }
+  claim every i in old nodes.size..nodes.size { nodes[i].covers(entries) }
+
+  decreases end - start
+
+  bounds = bounds_of(entries, start, end)
+  index = nodes.size
+  nodes.push(Node { bounds, start, end })
+  if nodes[index].is_leaf() { return }
+
+  middle = start + (end - start) / 2
+  divide(edit entries, start, middle, end, bounds.is_wide())
+  add_node(edit nodes, edit entries, start, middle)
+  nodes[index].second_child = nodes.size
+  add_node(edit nodes, edit entries, middle, end)
+}
+
+fn bounds_of(entries: [Entry], start: Int, end: Int) -> Bounds {
+  proved require 0 <= start < end <= entries.size, are_valid(entries)
+
+  claim result.is_valid() and every slot in start..end { result.covers(entries[slot].bounds) }
+
+  var bounds = entries[start].bounds
+  for slot in start..end {
+    invariant bounds.is_valid()
+      and every done in start..slot { bounds.covers(entries[done].bounds) }
+
+    bounds = bounds.union(entries[slot].bounds)
+  }
+
+  bounds
+}
+
+// Of the entries from `start` to `end`, moves those with the least x or y to before `middle`.
+fn divide(edit entries: [Entry], start: Int, middle: Int, end: Int, is_by_x: Bool) {
+  proved require 0 <= start <= middle < end <= entries.size
+
+  claim is_permutation(entries, old entries)
+  claim every slot in 0..entries.size {
+    start <= slot < end or identical(entries[slot], (old entries)[slot])
+  }
+
+  claim every slot in start..end {
+    any from in start..end { identical(entries[slot], (old entries)[from]) }
+  }
+
+  half = middle - start
+  if is_by_x {
+    sorted.select_nth(edit entries[start..end], half, (a, b) => a.bounds.low.x < b.bounds.low.x)
+  } else {
+    sorted.select_nth(edit entries[start..end], half, (a, b) => a.bounds.low.y < b.bounds.low.y)
+  }
 }
 
 // Makes the rectangle of entries[slot] large enough to cover `bounds` too.
 pub fn BoxTree.grow(edit self, slot: Int, bounds: Bounds) {
+  require 0 <= slot < @entries.size
+  proved require bounds.is_valid()
+
+  claim @entries.size == old @entries.size and @entries[slot].bounds.covers(bounds)
+  claim every i in 0..@entries.size {
+    @entries[i].id == (old @entries)[i].id and @entries[i].bounds.covers((old @entries)[i].bounds)
+  }
+
+  grow_nodes(edit @nodes, slot, bounds, proof_only(@entries.size))
   @entries[slot].bounds = @entries[slot].bounds.union(bounds)
+}
+
+fn grow_nodes(edit nodes: [Node], slot: Int, bounds: Bounds, count: ProofOnly<Int>) {
+  proved require is_subtree(nodes, 0, 0, count), 0 <= slot < count, bounds.is_valid()
+  proved require every node in nodes { node.bounds.is_valid() }
+
+  claim are_grown(nodes, old nodes)
+  claim every node in nodes {
+    if node.start <= slot < node.end { node.bounds.covers(bounds) }
+  }
 
   var index = 0
   loop {
-    @nodes[index].bounds = @nodes[index].bounds.union(bounds)
-    if @nodes[index].is_leaf() { return }
-    index = if slot < @nodes[index + 1].end { index + 1 } else { @nodes[index].second_child }
+    invariant are_grown(nodes, old nodes)
+    invariant 0 <= index < nodes.size and nodes[index].start <= slot < nodes[index].end
+    invariant every i in 0..index {
+      if nodes[i].start <= slot < nodes[i].end { nodes[i].bounds.covers(bounds) }
+    }
+
+    nodes[index].bounds = nodes[index].bounds.union(bounds)
+    if nodes[index].is_leaf() { return }
+    prove is_split(old nodes, index)
+    index = if slot < nodes[index + 1].end { index + 1 } else { nodes[index].second_child }
+  }
+}
+
+// Whether the nodes are as they were, except that their rectangles may be larger.
+spec fn are_grown(nodes: [Node], before: [Node]) -> Bool {
+  nodes.size == before.size and every i in 0..nodes.size {
+    nodes[i].start == before[i].start
+      and nodes[i].end == before[i].end
+      and nodes[i].second_child == before[i].second_child
+      and nodes[i].bounds.covers(before[i].bounds)
   }
 }
 
 // Returns true if `accepts` takes an entry whose rectangle passes `may_hold`. A rectangle has to
 // pass if one that's inside it would.
 pub fn BoxTree.any(self, may_hold: fn(Bounds) -> Bool, accepts: fn(Int) -> Bool) -> Bool {
+  claim result or every entry in @entries { is_ruled_out(entry, may_hold, accepts) }
+
   not @nodes.is_empty() and @any_under(0, may_hold, accepts)
+}
+
+// Whether `accepts` turns the entry down, or it's inside a rectangle that fails `may_hold`.
+pub spec fn is_ruled_out(
+  entry: Entry,
+  may_hold: fn(Bounds) -> Bool,
+  accepts: fn(Int) -> Bool,
+) -> Bool {
+  (any box: Bounds { box.covers(entry.bounds) and not may_hold(box) }) or not accepts(entry.id)
 }
 
 fn BoxTree.any_under(
@@ -69,6 +206,10 @@ fn BoxTree.any_under(
   may_hold: fn(Bounds) -> Bool,
   accepts: fn(Int) -> Bool,
 ) -> Bool {
+  claim result or every slot in @nodes[index].start..@nodes[index].end {
+    is_ruled_out(@entries[slot], may_hold, accepts)
+  }
+
   node = @nodes[index]
   if not may_hold(node.bounds) { return false }
   if node.is_leaf() {

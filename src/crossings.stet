@@ -9,6 +9,8 @@ import ./geometry { Point, Segment }
 pub type Crossings { tree: BoxTree, slots: List<Int> }
 
 pub fn Crossings.new(dots: [Point]) -> Crossings {
+  proved require geometry.are_finite(dots)
+
   tree = BoxTree(List.filled_by(dots.size, id => Entry {
     id,
     bounds: Bounds.around(dots[id], dots[id]),
@@ -21,6 +23,8 @@ pub fn Crossings.new(dots: [Point]) -> Crossings {
 
 // Files a link under one of its dots.
 pub fn Crossings.note(edit self, dot: Int, link: Segment) {
+  proved require link.start.is_finite(), link.end.is_finite()
+
   @tree.grow(@slots[dot], Bounds.around(link.start, link.end))
 }
 

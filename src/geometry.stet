@@ -8,6 +8,10 @@ pub data Point { x: F64, y: F64 }
 
 pub fn Point.is_finite(self) -> Bool { @x.is_finite() and @y.is_finite() }
 
+pub spec fn are_finite(points: [Point]) -> Bool {
+  every point in points { point.is_finite() }
+}
+
 // Orders points by x and then by y. Along any one line, that's the order in which they lie.
 pub fn Point.is_before(self, other: Point) -> Bool {
   @x < other.x or (@x == other.x and @y < other.y)

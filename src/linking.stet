@@ -13,6 +13,8 @@ const rounds = 3
 pub data Outcome { links: Links, refused: List<Pair> }
 
 pub fn link(dots: [Point], limits: Limits) -> Outcome {
+  proved require geometry.are_finite(dots)
+
   claim identical(result.links.dots, dots) and identical(result.links.limits, limits)
 
   var links = Links(dots, limits), refused = List<Pair>()

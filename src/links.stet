@@ -44,7 +44,7 @@ pub type Links {
   pub readonly neighbors: List<Neighbors>,
   crossings: Crossings,
 }
-  claim @neighbors.size == @dots.size
+  claim @neighbors.size == @dots.size and geometry.are_finite(@dots)
 
   // A link is known at both of its ends, and is within the gap limit.
   claim every dot in 0..@dots.size {
@@ -68,6 +68,8 @@ pub type Links {
   }
 
 pub fn Links.new(take dots: List<Point>, limits: Limits) -> Links {
+  proved require geometry.are_finite(dots)
+
   neighbors = List.filled(dots.size, Neighbors.zero)
   crossings = Crossings(dots)
   Links { dots, limits, neighbors, crossings }
