@@ -67,6 +67,27 @@ pub type Links {
     }
   }
 
+  // `crossings` has each link under its earlier dot.
+  claim @crossings.dot_count() == @dots.size
+  claim every pair: Pair {
+    if @has(pair) { @crossings.knows(pair.low, @segment(pair)) }
+  }
+
+  // No two links cross.
+  claim every first: Pair {
+    every second: Pair {
+      if @has(first) and @has(second) and first != second {
+        @segment(first).is_clear_of(@segment(second))
+      }
+    }
+  }
+
+pub spec fn Links.has(self, pair: Pair) -> Bool {
+  0 <= pair.low < pair.high < @dots.size
+    and @neighbors.size == @dots.size
+    and @neighbors[pair.low].has(pair.high)
+}
+
 pub fn Links.new(take dots: List<Point>, limits: Limits) -> Links {
   proved require geometry.are_finite(dots)
 
@@ -113,6 +134,12 @@ pub fn Links.fits_both_ends(self, a: Int, b: Int) -> Bool {
 }
 
 fn Links.is_blocked(self, proposed: Pair) -> Bool {
+  proved require 0 <= proposed.low < proposed.high < @dots.size
+
+  claim every made: Pair {
+    if not result and @has(made) { @segment(proposed).is_clear_of(@segment(made)) }
+  }
+
   segment = @segment(proposed)
   @crossings.any_near(segment, low => {
     @neighbors[low].any(high => low < high and segment.crosses(@segment(Pair { low, high })))
