@@ -75,6 +75,7 @@ pub fn join_indexes(positions: [Point], limits: Limits) -> Curves<Int> fails Inv
   }
 
   claim if succeeds { keeps_limits(result, positions, limits) }
+  claim if succeeds { has_no_crossing(result, positions) }
 
   // No position is placed twice, and a point is only set aside for an earlier one that's placed.
   claim if succeeds {
@@ -101,6 +102,7 @@ pub fn join_indexes(positions: [Point], limits: Limits) -> Curves<Int> fails Inv
   by_dot = connect(found.dots, limits)
   named = renaming.rename(by_dot, found.firsts)
   proof renaming.limits_are_kept(named, positions, by_dot, found.dots, found.firsts, limits)
+  proof renaming.no_crossing_is_made(named, positions, by_dot, found.dots, found.firsts)
   Curves { ..named, duplicates: found.duplicates }
 }
 
@@ -110,15 +112,46 @@ fn connect(dots: [Point], limits: Limits) -> Curves<Int> {
   proved require geometry.are_finite(dots)
 
   claim every dot: Int { times_placed(result, dot) == Int(0 <= dot < dots.size) }
-  claim keeps_limits(result, dots, limits)
+  claim keeps_limits(result, dots, limits) and has_no_crossing(result, dots)
 
   outcome = linking.link(dots, limits)
   paths = tracing.follow(outcome.links)
-  Curves {
+  curves = Curves {
     chains: paths.chains,
     loops: paths.loops,
     strays: paths.strays,
     junctions: junctions.find(outcome.links, outcome.refused),
+  }
+
+  proof curves_on_links_are_apart(curves, outcome.links)
+  curves
+}
+
+proof fn curves_on_links_are_apart(curves: Curves<Int>, made: links.Links) {
+  require every from in 0..made.dots.size {
+    every to: Int {
+      if has_link(curves, from, to) { made.neighbors[from].has(to) }
+    }
+  }
+
+  claim has_no_crossing(curves, made.dots)
+
+  spec dots = made.dots
+  prove every a in 0..dots.size {
+    every b in 0..dots.size {
+      every c in 0..dots.size {
+        every d in 0..dots.size {
+          if has_link(curves, a, b)
+              and has_link(curves, c, d)
+              and (a, b) != (c, d)
+              and (a, b) != (d, c) {
+            geometry.are_apart(dots[a], dots[b], dots[c], dots[d])
+          }
+        }
+      }
+    }
+  } by {
+    links.links_are_apart(made, a, b, c, d)
   }
 }
 
@@ -126,6 +159,30 @@ fn connect(dots: [Point], limits: Limits) -> Curves<Int> {
 pub spec fn keeps_limits(curves: Curves<Int>, positions: [Point], limits: Limits) -> Bool {
   (every chain in curves.chains { chain.size >= 2 and limits.allows_chain(positions, chain) })
     and every ring in curves.loops { limits.allows_loop(positions, ring) }
+}
+
+// Whether no two links have a point in common, other than an end of both.
+pub spec fn has_no_crossing(curves: Curves<Int>, positions: [Point]) -> Bool {
+  every a in 0..positions.size {
+    every b in 0..positions.size {
+      every c in 0..positions.size {
+        every d in 0..positions.size {
+          if has_link(curves, a, b)
+              and has_link(curves, c, d)
+              and (a, b) != (c, d)
+              and (a, b) != (d, c) {
+            geometry.are_apart(positions[a], positions[b], positions[c], positions[d])
+          }
+        }
+      }
+    }
+  }
+}
+
+// Whether a curve goes straight from one point to the other, as a loop does from its last to its
+// first.
+pub spec fn has_link(curves: Curves<Int>, from: Int, to: Int) -> Bool {
+  tracing.has_step(curves.chains, curves.loops, from, to)
 }
 
 // How often a point appears in the chains, the loops and the strays together.

@@ -10,7 +10,7 @@ const leaf_size = 8
 pub data Entry { id: Int, bounds: Bounds }
 
 // A node holds entries[start..end]. If it has children, the first is the next node.
-type Node { bounds: Bounds, start: Int, end: Int, second_child: Int = 0 }
+type Node { bounds: Bounds, start: Size, end: Size, second_child: Int = 0 }
 
 fn Node.is_leaf(self) -> Bool { @end - @start <= leaf_size }
 
@@ -186,19 +186,27 @@ spec fn are_grown(nodes: [Node], before: [Node]) -> Bool {
 // Returns true if `accepts` takes an entry whose rectangle passes `may_hold`. A rectangle has to
 // pass if one that's inside it would.
 pub fn BoxTree.any(self, may_hold: fn(Bounds) -> Bool, accepts: fn(Int) -> Bool) -> Bool {
-  claim result or every entry in @entries { is_ruled_out(entry, may_hold, accepts) }
+  claim result or every entry in @entries { @rules_out(entry, may_hold, accepts) }
 
   not @nodes.is_empty() and @any_under(0, may_hold, accepts)
 }
 
 // Whether `accepts` turns the entry down, or it's inside a rectangle that fails `may_hold`.
-pub spec fn is_ruled_out(
+pub spec fn BoxTree.rules_out(
+  self,
   entry: Entry,
   may_hold: fn(Bounds) -> Bool,
   accepts: fn(Int) -> Bool,
 ) -> Bool {
-  (any box: Bounds { box.covers(entry.bounds) and not may_hold(box) }) or not accepts(entry.id)
+  (any node in @nodes {
+    node.bounds.covers(entry.bounds) and not may_hold(node.bounds)
+  })
+    or not may_hold(entry.bounds)
+    or answer(accepts, entry.id) == false
 }
+
+// To a proof, this is none if the call doesn't return.
+pub fn answer(accepts: fn(Int) -> Bool, id: Int) -> Bool? { accepts(id) }
 
 fn BoxTree.any_under(
   self,
@@ -207,7 +215,7 @@ fn BoxTree.any_under(
   accepts: fn(Int) -> Bool,
 ) -> Bool {
   claim result or every slot in @nodes[index].start..@nodes[index].end {
-    is_ruled_out(@entries[slot], may_hold, accepts)
+    @rules_out(@entries[slot], may_hold, accepts)
   }
 
   node = @nodes[index]

@@ -61,7 +61,9 @@ pub fn Crossings.note(edit self, dot: Int, link: Segment) {
 pub fn Crossings.any_near(self, segment: Segment, accepts: fn(Int) -> Bool) -> Bool {
   claim every dot: Int {
     every link: Segment {
-      if not result and @knows(dot, link) { segment.is_clear_of(link) or not accepts(dot) }
+      if not result and @knows(dot, link) {
+        segment.is_clear_of(link) or box_tree.answer(accepts, dot) == false
+      }
     }
   }
 

@@ -12,6 +12,13 @@ pub spec fn are_finite(points: [Point]) -> Bool {
   every point in points { point.is_finite() }
 }
 
+// The same position, with 0.0 for -0.0. Equal points then have the very same bits.
+pub fn Point.canonical(self) -> Point { Point { x: unsigned_zero(@x), y: unsigned_zero(@y) } }
+
+fn unsigned_zero(number: F64) -> F64 {
+  if number == 0.0 { 0.0 } else { number }
+}
+
 // Orders points by x and then by y. Along any one line, that's the order in which they lie.
 pub fn Point.is_before(self, other: Point) -> Bool {
   @x < other.x or (@x == other.x and @y < other.y)
@@ -146,7 +153,8 @@ fn Unrounded.times(self, other: Unrounded) -> Unrounded {
 pub type Segment { pub readonly start: Point, pub readonly end: Point }
 
 pub fn Segment.new(a: Point, b: Point) -> Segment {
-  if a.is_before(b) { Segment { start: a, end: b } } else { Segment { start: b, end: a } }
+  (start, end) = if a.is_before(b) { (a, b) } else { (b, a) }
+  Segment { start: start.canonical(), end: end.canonical() }
 }
 
 // Returns true if the two have any point in common, other than an end of both.
@@ -174,10 +182,27 @@ fn Segment.meets_line_of(self, other: Segment) -> Bool {
 }
 
 pub spec fn Segment.is_clear_of(self, other: Segment) -> Bool {
-  not @crosses(other) and not other.crosses(self)
+  crossing_verdict(self, other) != true and crossing_verdict(other, self) != true
+}
+
+// Big integers aren't proved to return, and to a proof this is none if they don't.
+fn crossing_verdict(first: Segment, second: Segment) -> Bool? { first.crosses(second) }
+
+// Whether the segments ab and cd have no point in common, other than an end of both.
+pub spec fn are_apart(a: Point, b: Point, c: Point, d: Point) -> Bool {
+  opaque
+  Segment(a, b).is_clear_of(Segment(c, d))
+}
+
+pub proof fn direction_is_ignored(a: Point, b: Point) {
+  require a.is_finite(), b.is_finite()
+
+  claim identical(Segment(a, b), Segment(b, a))
 }
 
 pub proof fn crossing_is_mutual(first: Segment, second: Segment) {
   require not first.crosses(second)
+
+  about first.is_clear_of(second)
   claim first.is_clear_of(second)
 }

@@ -38,6 +38,8 @@ pub data Pair { low: Int, high: Int }
 
 pub fn Pair.new(a: Int, b: Int) -> Pair { Pair { low: min(a, b), high: max(a, b) } }
 
+fn Pair.segment(self, dots: [Point]) -> Segment { Segment(dots[@low], dots[@high]) }
+
 pub type Links {
   pub readonly dots: List<Point>,
   pub readonly limits: Limits,
@@ -70,14 +72,14 @@ pub type Links {
   // `crossings` has each link under its earlier dot.
   claim @crossings.dot_count() == @dots.size
   claim every pair: Pair {
-    if @has(pair) { @crossings.knows(pair.low, @segment(pair)) }
+    if @has(pair) { @crossings.knows(pair.low, pair.segment(@dots)) }
   }
 
   // No two links cross.
   claim every first: Pair {
     every second: Pair {
       if @has(first) and @has(second) and first != second {
-        @segment(first).is_clear_of(@segment(second))
+        first.segment(@dots).is_clear_of(second.segment(@dots))
       }
     }
   }
@@ -99,8 +101,6 @@ pub fn Links.new(take dots: List<Point>, limits: Limits) -> Links {
 pub fn Links.length(self, pair: Pair) -> F64 {
   geometry.distance(@dots[pair.low], @dots[pair.high])
 }
-
-fn Links.segment(self, pair: Pair) -> Segment { Segment(@dots[pair.low], @dots[pair.high]) }
 
 pub fn Links.turn(self, from: Int, at: Int, to: Int) -> F64 {
   geometry.turn(@dots[from], @dots[at], @dots[to])
@@ -137,13 +137,20 @@ fn Links.is_blocked(self, proposed: Pair) -> Bool {
   proved require 0 <= proposed.low < proposed.high < @dots.size
 
   claim every made: Pair {
-    if not result and @has(made) { @segment(proposed).is_clear_of(@segment(made)) }
+    if not result and @has(made) { proposed.segment(@dots).is_clear_of(made.segment(@dots)) }
   }
 
-  segment = @segment(proposed)
-  @crossings.any_near(segment, low => {
-    @neighbors[low].any(high => low < high and segment.crosses(@segment(Pair { low, high })))
-  })
+  segment = proposed.segment(@dots)
+  @crossings.any_near(segment, low => @has_link_across(low, segment))
+}
+
+// Whether the segment crosses a link from `low` to a later dot.
+fn Links.has_link_across(self, low: Int, segment: Segment) -> Bool {
+  claim every made: Pair {
+    if not result and @has(made) and made.low == low { segment.is_clear_of(made.segment(@dots)) }
+  }
+
+  @neighbors[low].any(high => low < high and segment.crosses(Pair { low, high }.segment(@dots)))
 }
 
 // Makes a link, unless it conflicts with one that's been made. Returns whether it did.
@@ -152,8 +159,21 @@ pub fn Links.try_add(edit self, pair: Pair) -> Bool {
   require @length(pair) <= @limits.max_gap
 
   if not @fits_both_ends(pair.low, pair.high) or @is_blocked(pair) { return false }
-  @crossings.note(pair.low, @segment(pair))
+  @crossings.note(pair.low, pair.segment(@dots))
   @neighbors[pair.low] = @neighbors[pair.low].and_also(pair.high)
   @neighbors[pair.high] = @neighbors[pair.high].and_also(pair.low)
   true
+}
+
+pub proof fn links_are_apart(links: Links, a: Int, b: Int, c: Int, d: Int) {
+  require 0 <= a < links.dots.size, 0 <= c < links.dots.size
+  require links.neighbors[a].has(b), links.neighbors[c].has(d), (a, b) != (c, d), (a, b) != (d, c)
+
+  claim geometry.are_apart(links.dots[a], links.dots[b], links.dots[c], links.dots[d])
+
+  geometry.direction_is_ignored(links.dots[a], links.dots[b])
+  geometry.direction_is_ignored(links.dots[c], links.dots[d])
+  prove links.has(Pair(a, b)) and links.has(Pair(c, d))
+  prove Pair(a, b).segment(links.dots).is_clear_of(Pair(c, d).segment(links.dots))
+  unfold geometry.are_apart(links.dots[a], links.dots[b], links.dots[c], links.dots[d])
 }

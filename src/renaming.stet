@@ -1,6 +1,6 @@
 // Replaces each dot with its name, which is its index in the caller's input.
 
-import ../dots { Curves, Limits, Point, keeps_limits, times_placed }
+import ../dots { Curves, Limits, Point, has_link, has_no_crossing, keeps_limits, times_placed }
 import ./tracing { count_in }
 
 pub fn rename(curves: Curves<Int>, names: [Int]) -> Curves<Int> {
@@ -103,5 +103,31 @@ pub proof fn limits_are_kept(
 
   prove every i in 0..named.loops.size { limits.allows_loop(positions, named.loops[i]) } by {
     path_keeps_limits(named.loops[i], positions, curves.loops[i], dots, names, limits)
+  }
+}
+
+pub proof fn no_crossing_is_made(
+  named: Curves<Int>,
+  positions: [Point],
+  curves: Curves<Int>,
+  dots: [Point],
+  names: [Int],
+) {
+  require are_names(names, dots, positions),
+    has_no_crossing(curves, dots),
+    names.all_distinct(each => each)
+  require are_renamed(named.chains, curves.chains, names),
+    are_renamed(named.loops, curves.loops, names)
+
+  claim has_no_crossing(named, positions)
+
+  prove every from in 0..positions.size {
+    every to in 0..positions.size {
+      if has_link(named, from, to) {
+        names.has(from)
+          and names.has(to)
+          and has_link(curves, dot_named(names, from), dot_named(names, to))
+      }
+    }
   }
 }

@@ -17,6 +17,29 @@ pub spec fn Paths.are_allowed(self, links: Links) -> Bool {
   }) and every path in @loops { links.limits.allows_loop(links.dots, path) }
 }
 
+// Whether `to` comes just after `from` in one of the chains or loops.
+pub spec fn has_step(chains: [List<Int>], loops: [List<Int>], from: Int, to: Int) -> Bool {
+  (any chain in chains { is_next(chain, from, to) })
+    or any ring in loops { is_next(ring, from, to) or is_closing(ring, from, to) }
+}
+
+pub spec fn is_next(path: [Int], from: Int, to: Int) -> Bool {
+  any i in 1..path.size { path[i - 1] == from and path[i] == to }
+}
+
+pub spec fn is_closing(ring: [Int], from: Int, to: Int) -> Bool {
+  ring.size > 0 and ring[ring.size - 1] == from and ring[0] == to
+}
+
+// Whether every step of the paths is along a link.
+pub spec fn Paths.keep_to(self, links: Links) -> Bool {
+  every from in 0..links.dots.size {
+    every to: Int {
+      if has_step(@chains, @loops, from, to) { links.neighbors[from].has(to) }
+    }
+  }
+}
+
 // Whether each dot of the path is linked to the next, and none comes twice.
 spec fn is_walk(links: Links, path: [Int]) -> Bool {
   path.size >= 1
@@ -40,7 +63,7 @@ spec fn is_marked(is_seen: [Bool], dot: Int) -> Bool { 0 <= dot < is_seen.size a
 // starts at its earliest dot and runs counterclockwise.
 pub fn follow(links: Links) -> Paths {
   claim every dot: Int { result.count_of(dot) == Int(0 <= dot < links.dots.size) }
-  claim result.are_allowed(links)
+  claim result.are_allowed(links) and result.keep_to(links)
 
   var paths = Paths {}, is_seen = List.filled(links.dots.size, false)
   for dot in 0..links.dots.size {
@@ -59,9 +82,9 @@ pub fn follow(links: Links) -> Paths {
 }
 
 fn Paths.add(edit self, links: Links, take path: List<Int>) {
-  proved require is_walk(links, path), @are_allowed(links)
+  proved require is_walk(links, path), @are_allowed(links), @keep_to(links)
 
-  claim @are_allowed(links)
+  claim @are_allowed(links) and @keep_to(links)
   claim every dot: Int {
     @count_of(dot) == (old self).count_of(dot) + (old path).count_of(dot)
   }
