@@ -10,6 +10,7 @@ import ./src/junctions
 import ./src/limits as curve_limits
 import ./src/linking
 import ./src/links
+import ./src/matching
 import ./src/renaming
 import ./src/tracing
 
@@ -56,15 +57,27 @@ InvalidInput is Shown {
 // Joins points of any type into curves. `position` is called once for each point.
 pub fn join<T: Copy>(points: [T], position: fn(T) -> Point, limits: Limits) -> Curves<T>
     fails InvalidInput {
+  claim succeeds == are_valid(points.map(position), limits)
+
+  // It gives the answer of `join_indexes`, with each index swapped for its point. So all that's
+  // claimed of that holds here.
+  claim if succeeds {
+    join_indexes(points.map(position), limits) returns by_index
+      and matching.results_match(by_index, result, (index, point) => {
+        0 <= index < points.size and identical(point, points[index])
+      })
+  }
+
+  claim if fails problem {
+    join_indexes(points.map(position), limits) fails same and same == problem
+  }
+
   join_indexes(points.map(position), limits).map(index => points[index])
 }
 
 // Like `join`, but names each point by its index in `positions`.
 pub fn join_indexes(positions: [Point], limits: Limits) -> Curves<Int> fails InvalidInput {
-  claim succeeds
-    == (limits.max_gap >= 0.0
-      and 0.0 <= limits.max_turn_degrees <= 180.0
-      and every point in positions { point.is_finite() })
+  claim succeeds == are_valid(positions, limits)
 
   // Each point is placed once, or else is set aside once.
   claim if succeeds {
@@ -155,6 +168,12 @@ proof fn curves_on_links_are_apart(curves: Curves<Int>, made: links.Links) {
   }
 }
 
+pub spec fn are_valid(positions: [Point], limits: Limits) -> Bool {
+  limits.max_gap >= 0.0
+    and 0.0 <= limits.max_turn_degrees <= 180.0
+    and every point in positions { point.is_finite() }
+}
+
 // Whether every curve is long enough for its kind, with no gap or turn that's over the limits.
 pub spec fn keeps_limits(curves: Curves<Int>, positions: [Point], limits: Limits) -> Bool {
   (every chain in curves.chains { chain.size >= 2 and limits.allows_chain(positions, chain) })
@@ -194,6 +213,8 @@ pub spec fn times_placed(curves: Curves<Int>, index: Int) -> Int {
 
 // Returns the same curves, with each point replaced by what `convert` makes of it.
 pub fn Curves.map<T, U>(self, convert: fn(T) -> U) -> Curves<U> {
+  claim matching.results_match(self, result, (from, to) => identical(to, convert(from)))
+
   Curves {
     chains: @chains.map(chain => chain.map(convert)),
     loops: @loops.map(ring => ring.map(convert)),
