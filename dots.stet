@@ -4,6 +4,8 @@
 
 pub module
 
+part src/shuffling
+
 import ./src/distinct
 import ./src/geometry
 import ./src/junctions
@@ -12,7 +14,7 @@ import ./src/linking
 import ./src/links
 import ./src/matching
 import ./src/renaming
-import ./src/tracing
+import ./src/tracing { Step }
 
 pub type Point = geometry.Point
 pub type Limits = curve_limits.Limits
@@ -107,6 +109,12 @@ pub fn join_indexes(positions: [Point], limits: Limits) -> Curves<Int> fails Inv
     }
   }
 
+  // The curves depend only on the distinct positions, which is why a shuffle can't change them.
+  spec sorted = distinct.find(positions).dots
+  claim if succeeds {
+    are_at_same_places(connect(sorted, limits), sorted, result, positions)
+  }
+
   if not limits.max_gap >= 0.0 { fail :gap_limit }
   if not 0.0 <= limits.max_turn_degrees <= 180.0 { fail :turn_limit }
   if positions.find_where(point => not point.is_finite()) is some(index) { fail :not_finite(index) }
@@ -129,42 +137,12 @@ fn connect(dots: [Point], limits: Limits) -> Curves<Int> {
 
   outcome = linking.link(dots, limits)
   paths = tracing.follow(outcome.links)
-  curves = Curves {
+  proof tracing.steps_avoid_each_other(paths, outcome.links)
+  Curves {
     chains: paths.chains,
     loops: paths.loops,
     strays: paths.strays,
     junctions: junctions.find(outcome.links, outcome.refused),
-  }
-
-  proof curves_on_links_are_apart(curves, outcome.links)
-  curves
-}
-
-proof fn curves_on_links_are_apart(curves: Curves<Int>, made: links.Links) {
-  require every from in 0..made.dots.size {
-    every to: Int {
-      if has_link(curves, from, to) { made.neighbors[from].has(to) }
-    }
-  }
-
-  claim has_no_crossing(curves, made.dots)
-
-  spec dots = made.dots
-  prove every a in 0..dots.size {
-    every b in 0..dots.size {
-      every c in 0..dots.size {
-        every d in 0..dots.size {
-          if has_link(curves, a, b)
-              and has_link(curves, c, d)
-              and (a, b) != (c, d)
-              and (a, b) != (d, c) {
-            geometry.are_apart(dots[a], dots[b], dots[c], dots[d])
-          }
-        }
-      }
-    }
-  } by {
-    links.links_are_apart(made, a, b, c, d)
   }
 }
 
@@ -182,26 +160,14 @@ pub spec fn keeps_limits(curves: Curves<Int>, positions: [Point], limits: Limits
 
 // Whether no two links have a point in common, other than an end of both.
 pub spec fn has_no_crossing(curves: Curves<Int>, positions: [Point]) -> Bool {
-  every a in 0..positions.size {
-    every b in 0..positions.size {
-      every c in 0..positions.size {
-        every d in 0..positions.size {
-          if has_link(curves, a, b)
-              and has_link(curves, c, d)
-              and (a, b) != (c, d)
-              and (a, b) != (d, c) {
-            geometry.are_apart(positions[a], positions[b], positions[c], positions[d])
-          }
-        }
+  every first: Step {
+    every second: Step {
+      if tracing.has_step(curves.chains, curves.loops, first)
+          and tracing.has_step(curves.chains, curves.loops, second) {
+        first.avoids(second, positions)
       }
     }
   }
-}
-
-// Whether a curve goes straight from one point to the other, as a loop does from its last to its
-// first.
-pub spec fn has_link(curves: Curves<Int>, from: Int, to: Int) -> Bool {
-  tracing.has_step(curves.chains, curves.loops, from, to)
 }
 
 // How often a point appears in the chains, the loops and the strays together.

@@ -22,7 +22,7 @@ pub fn find(positions: [Point]) -> Distinct {
   require every point in positions { point.is_finite() }
 
   claim every index in result.firsts { 0 <= index < positions.size }
-  claim identical(result.dots, result.firsts.map(index => positions[index]))
+  claim identical(result.dots, result.firsts.map(index => positions[index].canonical()))
   claim is_rising(result.dots) and covers(result.dots, positions) and covers(positions, result.dots)
   claim every j in 0..result.firsts.size {
     every i in 0..j {
@@ -68,7 +68,8 @@ pub fn find(positions: [Point]) -> Distinct {
     }
   }
 
-  found.dots = found.firsts.map(index => positions[index])
+  // Which of 0.0 and -0.0 came first mustn't reach the later steps.
+  found.dots = found.firsts.map(index => positions[index].canonical())
 
   found
 }
@@ -79,7 +80,7 @@ pub proof fn shuffling_keeps_dots(given: [Point], shuffled: [Point]) {
   require every point in given { point.is_finite() }
   require every point in shuffled { point.is_finite() }
 
-  claim find(given).dots == find(shuffled).dots
+  claim identical(find(given).dots, find(shuffled).dots)
 
   sorted_sets_agree(find(given).dots, find(shuffled).dots)
 }

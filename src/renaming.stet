@@ -1,13 +1,20 @@
 // Replaces each dot with its name, which is its index in the caller's input.
 
-import ../dots { Curves, Limits, Point, has_link, has_no_crossing, keeps_limits, times_placed }
-import ./tracing { count_in }
+import ../dots { Curves, Limits, Point, has_no_crossing, keeps_limits, times_placed }
+import ./geometry
+import ./matching
+import ./tracing { Step, count_in }
 
 pub fn rename(curves: Curves<Int>, names: [Int]) -> Curves<Int> {
   proved require names.all_distinct(name => name)
   proved require every dot: Int { times_placed(curves, dot) == Int(0 <= dot < names.size) }
 
   claim every name: Int { times_placed(result, name) == names.count_of(name) }
+  claim matching.curves_match(
+    curves,
+    result,
+    (dot, name) => 0 <= dot < names.size and name == names[dot],
+  )
   claim are_renamed(result.chains, curves.chains, names)
     and are_renamed(result.loops, curves.loops, names)
 
@@ -65,7 +72,7 @@ proof fn paths_keep_count(named: [List<Int>], paths: [List<Int>], names: [Int], 
 
 spec fn are_names(names: [Int], dots: [Point], positions: [Point]) -> Bool {
   names.size == dots.size and every dot in 0..dots.size {
-    0 <= names[dot] < positions.size and identical(positions[names[dot]], dots[dot])
+    0 <= names[dot] < positions.size and identical(positions[names[dot]].canonical(), dots[dot])
   }
 }
 
@@ -81,6 +88,28 @@ proof fn path_keeps_limits(
 
   claim if limits.allows_chain(dots, path) { limits.allows_chain(positions, named) }
   claim if limits.allows_loop(dots, path) { limits.allows_loop(positions, named) }
+
+  prove every a in 0..dots.size {
+    every b in 0..dots.size {
+      limits.allows_link(dots[a], dots[b])
+        == limits.allows_link(positions[names[a]], positions[names[b]])
+    }
+  } by {
+    geometry.canonical_keeps_distance(positions[names[a]], positions[names[b]])
+    geometry.canonical_keeps_distance(positions[names[b]], positions[names[a]])
+  }
+
+  prove every a in 0..dots.size {
+    every b in 0..dots.size {
+      every c in 0..dots.size {
+        limits.allows_corner(dots[a], dots[b], dots[c])
+          == limits.allows_corner(positions[names[a]], positions[names[b]], positions[names[c]])
+      }
+    }
+  } by {
+    geometry.canonical_keeps_turn(positions[names[a]], positions[names[b]], positions[names[c]])
+    geometry.canonical_keeps_turn(positions[names[c]], positions[names[b]], positions[names[a]])
+  }
 }
 
 pub proof fn limits_are_kept(
@@ -119,15 +148,36 @@ pub proof fn no_crossing_is_made(
   require are_renamed(named.chains, curves.chains, names),
     are_renamed(named.loops, curves.loops, names)
 
+  require geometry.are_finite(positions)
+
   claim has_no_crossing(named, positions)
 
-  prove every from in 0..positions.size {
-    every to in 0..positions.size {
-      if has_link(named, from, to) {
-        names.has(from)
-          and names.has(to)
-          and has_link(curves, dot_named(names, from), dot_named(names, to))
-      }
+  prove every step: Step {
+    if tracing.has_step(named.chains, named.loops, step) {
+      names.has(step.from)
+        and names.has(step.to)
+        and tracing.has_step(curves.chains, curves.loops, step_named(names, step))
     }
   }
+
+  prove every first: Step {
+    every second: Step {
+      if tracing.has_step(named.chains, named.loops, first)
+          and tracing.has_step(named.chains, named.loops, second) {
+        first.avoids(second, positions)
+      }
+    }
+  } by {
+    prove step_named(names, first).avoids(step_named(names, second), dots)
+    geometry.canonical_keeps_apart(
+      positions[first.from],
+      positions[first.to],
+      positions[second.from],
+      positions[second.to],
+    )
+  }
+}
+
+spec fn step_named(names: [Int], step: Step) -> Step {
+  Step { from: dot_named(names, step.from), to: dot_named(names, step.to) }
 }

@@ -1,7 +1,7 @@
 // Follows links from dot to dot, to put each curve in order.
 
-import ./geometry
-import ./links { Links }
+import ./geometry { Point }
+import ./links { Links, links_are_apart }
 
 pub data Paths { chains: List<List<Int>> = [], loops: List<List<Int>> = [], strays: List<Int> = [] }
 
@@ -17,26 +17,54 @@ pub spec fn Paths.are_allowed(self, links: Links) -> Bool {
   }) and every path in @loops { links.limits.allows_loop(links.dots, path) }
 }
 
-// Whether `to` comes just after `from` in one of the chains or loops.
-pub spec fn has_step(chains: [List<Int>], loops: [List<Int>], from: Int, to: Int) -> Bool {
-  (any chain in chains { is_next(chain, from, to) })
-    or any ring in loops { is_next(ring, from, to) or is_closing(ring, from, to) }
+// A link, in the direction that a curve follows it.
+pub data Step { from: Int, to: Int }
+
+pub spec fn has_step(chains: [List<Int>], loops: [List<Int>], step: Step) -> Bool {
+  (any chain in chains { step.is_along(chain) })
+    or any ring in loops { step.is_along(ring) or step.closes(ring) }
 }
 
-pub spec fn is_next(path: [Int], from: Int, to: Int) -> Bool {
-  any i in 1..path.size { path[i - 1] == from and path[i] == to }
+pub spec fn Step.is_along(self, path: [Int]) -> Bool {
+  any i in 1..path.size { path[i - 1] == @from and path[i] == @to }
 }
 
-pub spec fn is_closing(ring: [Int], from: Int, to: Int) -> Bool {
-  ring.size > 0 and ring[ring.size - 1] == from and ring[0] == to
+pub spec fn Step.closes(self, ring: [Int]) -> Bool {
+  ring.size > 0 and ring[ring.size - 1] == @from and ring[0] == @to
+}
+
+pub spec fn Step.is_within(self, points: [Point]) -> Bool {
+  0 <= @from < points.size and 0 <= @to < points.size
+}
+
+// Whether the two are the same link, or else have no point in common other than an end of both.
+pub spec fn Step.avoids(self, other: Step, points: [Point]) -> Bool {
+  if not (@is_within(points) and other.is_within(points)) { return false }
+  if self == other or (@from == other.to and @to == other.from) { return true }
+  geometry.are_apart(points[@from], points[@to], points[other.from], points[other.to])
 }
 
 // Whether every step of the paths is along a link.
 pub spec fn Paths.keep_to(self, links: Links) -> Bool {
-  every from in 0..links.dots.size {
-    every to: Int {
-      if has_step(@chains, @loops, from, to) { links.neighbors[from].has(to) }
+  every step: Step {
+    if has_step(@chains, @loops, step) {
+      step.is_within(links.dots) and links.neighbors[step.from].has(step.to)
     }
+  }
+}
+
+pub proof fn steps_avoid_each_other(paths: Paths, links: Links) {
+  require paths.keep_to(links)
+
+  claim every first: Step {
+    every second: Step {
+      if has_step(paths.chains, paths.loops, first)
+          and has_step(paths.chains, paths.loops, second) {
+        first.avoids(second, links.dots)
+      }
+    }
+  } by {
+    links_are_apart(links, first.from, first.to, second.from, second.to)
   }
 }
 

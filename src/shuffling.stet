@@ -1,0 +1,44 @@
+// Proves that the order in which points are given makes no difference to the curves.
+
+part of dots
+
+// Of the points at one position, a shuffle may change which is on the curve. So this compares
+// positions.
+pub proof fn shuffling_keeps_curves<T: Copy>(
+  given: [T],
+  shuffled: [T],
+  position: fn(T) -> Point,
+  limits: Limits,
+) {
+  require is_permutation(given, shuffled)
+
+  claim if join(given, position, limits) returns first
+      and join(shuffled, position, limits) returns second {
+    matching.curves_match(first, second, (a, b) => position(a) == position(b))
+  }
+
+  shuffling_keeps_indexed_curves(given.map(position), shuffled.map(position), limits)
+}
+
+pub proof fn shuffling_keeps_indexed_curves(given: [Point], shuffled: [Point], limits: Limits) {
+  require is_permutation(given, shuffled)
+
+  claim if join_indexes(given, limits) returns first
+      and join_indexes(shuffled, limits) returns second {
+    are_at_same_places(first, given, second, shuffled)
+  }
+
+  if geometry.are_finite(given) { distinct.shuffling_keeps_dots(given, shuffled) }
+}
+
+// Whether two sets of curves, each by indexes into its own points, run through the same positions.
+pub spec fn are_at_same_places(
+  first: Curves<Int>,
+  firsts: [Point],
+  second: Curves<Int>,
+  seconds: [Point],
+) -> Bool {
+  matching.curves_match(first, second, (a, b) => {
+    0 <= a < firsts.size and 0 <= b < seconds.size and firsts[a] == seconds[b]
+  })
+}
