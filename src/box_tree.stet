@@ -104,12 +104,7 @@ fn bounds_of(entries: [Entry], start: Int, end: Int) -> Bounds {
   claim result.is_valid() and every slot in start..end { result.covers(entries[slot].bounds) }
 
   var bounds = entries[start].bounds
-  for slot in start..end {
-    invariant bounds.is_valid()
-      and every done in start..slot { bounds.covers(entries[done].bounds) }
-
-    bounds = bounds.union(entries[slot].bounds)
-  }
+  for slot in start..end { bounds = bounds.union(entries[slot].bounds) }
 
   bounds
 }
@@ -162,13 +157,14 @@ fn grow_nodes(edit nodes: [Node], slot: Int, bounds: Bounds, count: ProofOnly<In
   loop {
     invariant are_grown(nodes, old nodes)
     invariant 0 <= index < nodes.size and nodes[index].start <= slot < nodes[index].end
+
+    // The nodes that hold the slot lie along one path, so none of them has been passed over.
     invariant every i in 0..index {
       if nodes[i].start <= slot < nodes[i].end { nodes[i].bounds.covers(bounds) }
     }
 
     nodes[index].bounds = nodes[index].bounds.union(bounds)
     if nodes[index].is_leaf() { return }
-    prove is_split(old nodes, index)
     index = if slot < nodes[index + 1].end { index + 1 } else { nodes[index].second_child }
   }
 }

@@ -25,11 +25,7 @@ pub fn Crossings.new(dots: [Point]) -> Crossings {
   claim result.dot_count() == dots.size
 
   entries = List.filled_by(dots.size, id => Entry { id, bounds: Bounds.around(dots[id], dots[id]) })
-  spec given = entries
   tree = BoxTree(entries)
-  prove every id in 0..dots.size {
-    any entry in tree.entries { identical(entry, given[id]) }
-  }
 
   var slots = List.filled(dots.size, 0)
   for slot, entry in tree.entries {

@@ -177,5 +177,4 @@ pub proof fn links_are_apart(links: Links, a: Int, b: Int, c: Int, d: Int) {
   geometry.direction_is_ignored(links.dots[c], links.dots[d])
   prove links.has(Pair(a, b)) and links.has(Pair(c, d))
   prove Pair(a, b).segment(links.dots).is_clear_of(Pair(c, d).segment(links.dots))
-  unfold geometry.are_apart(links.dots[a], links.dots[b], links.dots[c], links.dots[d])
 }

@@ -63,6 +63,7 @@ pub proof fn canonical_keeps_apart(a: Point, b: Point, c: Point, d: Point) {
   claim are_apart(a.canonical(), b.canonical(), c.canonical(), d.canonical())
     == are_apart(a, b, c, d)
 
+  // A segment's ends are canonical anyway.
   prove identical(Segment(a.canonical(), b.canonical()), Segment(a, b))
-  prove identical(Segment(c.canonical(), d.canonical()), Segment(c, d))
+    and identical(Segment(c.canonical(), d.canonical()), Segment(c, d))
 }
