@@ -65,9 +65,7 @@ pub fn join<T: Copy>(points: [T], position: fn(T) -> Point, limits: Limits) -> C
   // claimed of that holds here.
   claim if succeeds {
     join_indexes(points.map(position), limits) returns by_index
-      and matching.results_match(by_index, result, (index, point) => {
-        0 <= index < points.size and identical(point, points[index])
-      })
+      and is_looked_up(by_index, result, points)
   }
 
   claim if fails problem {
@@ -144,6 +142,13 @@ fn connect(dots: [Point], limits: Limits) -> Curves<Int> {
     strays: paths.strays,
     junctions: junctions.find(outcome.links, outcome.refused),
   }
+}
+
+// Whether `curves` is `by_index`, with each index swapped for its point.
+pub spec fn is_looked_up<T>(by_index: Curves<Int>, curves: Curves<T>, points: [T]) -> Bool {
+  matching.results_match(by_index, curves, (index, point) => {
+    0 <= index < points.size and identical(point, points[index])
+  })
 }
 
 pub spec fn are_valid(positions: [Point], limits: Limits) -> Bool {

@@ -15,9 +15,29 @@ pub proof fn shuffling_keeps_curves<T: Copy>(
   claim if join(given, position, limits) returns first
       and join(shuffled, position, limits) returns second {
     matching.curves_match(first, second, (a, b) => position(a) == position(b))
+  } by {
+    shuffling_keeps_indexed_curves(given.map(position), shuffled.map(position), limits)
+    spec by_index = join_indexes(given.map(position), limits)
+    spec by_other_index = join_indexes(shuffled.map(position), limits)
+    spec first = join(given, position, limits)
+    spec second = join(shuffled, position, limits)
+    points_take_their_places(first, by_index, given, second, by_other_index, shuffled, position)
   }
+}
 
-  shuffling_keeps_indexed_curves(given.map(position), shuffled.map(position), limits)
+proof fn points_take_their_places<T>(
+  first: Curves<T>,
+  by_index: Curves<Int>,
+  given: [T],
+  second: Curves<T>,
+  by_other_index: Curves<Int>,
+  shuffled: [T],
+  position: fn(T) -> Point,
+) {
+  require is_looked_up(by_index, first, given), is_looked_up(by_other_index, second, shuffled)
+  require are_at_same_places(by_index, given.map(position), by_other_index, shuffled.map(position))
+
+  claim matching.curves_match(first, second, (a, b) => position(a) == position(b))
 }
 
 pub proof fn shuffling_keeps_indexed_curves(given: [Point], shuffled: [Point], limits: Limits) {
