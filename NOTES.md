@@ -17,7 +17,8 @@
 - Of two links that score the same, the shorter wins, and then the one whose ends have the smaller x and y. So rotating a symmetric input may change its curves.
 - The opposite side ends at a right angle. A turn limit over 90 degrees lets a sharper corner be made, but doesn't widen that search.
 - A link that nothing carries on is made only if it was proposed in the first round. So strays that lose their first choice don't pair up with each other.
-- A refused link is marked at each end that can't take it, or at both ends if its only fault is a crossing. A speck within the gap limit of a curve therefore puts a junction on the curve.
-- Each list in the result is in order of x and then y, going by the first point of each curve.
+- A refused link is marked at each end that can't take it, or at both ends if its only fault is a crossing. That goes by the finished curves. A speck within the gap limit of a curve therefore puts a junction on the curve.
+- Each list in the result is in order of x and then y, going by the first point of each curve. So are a junction's rivals. Duplicates at one position are in the order that they were given.
+- Lengths are worked out in F64, and the gap limit has no tolerance. So points at x = 0.7 and 0.8 aren't linked with a limit of 0.1, since they're 0.10000000000000009 apart. Nor is a near tie a tie.
 - 0.0 and -0.0 are the same coordinate.
 - Two points whose distance overflows an F64 are never linked, even with no gap limit.

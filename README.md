@@ -57,16 +57,24 @@ Strands come apart best when they're farther from each other than their samples 
 A million points take 6 to 18 seconds on one core, and under 1 GB (bench/main.stet). A gap limit far above the spacing can be slower: pure noise with no gap limit and a turn limit of 1 degree takes 100 seconds.
 
 ## What's proved
-These are proved of `join_indexes`, for every call that returns. That `join` swaps each index for its point is only tested.
+These are proved of `join_indexes`, for every call that returns.
 - It fails just when a coordinate or a limit is invalid.
 - Every distinct position is in exactly one chain, one loop or the strays, and only once, so no point has more than two links. Every other point is listed as a duplicate of the first one at its position.
+- No two links cross or touch, apart from sharing an end. That covers the link that closes a loop, and the search that spares it from trying every pair.
 - No turn is over the limit by more than a billionth of a degree, even where a loop closes.
 - No link is over the gap limit. This one is checked on every call, as each link is made, and the proof carries it through to the result.
-- Shuffling the input doesn't change the sorted list of positions, which is all that the linking is given. That the whole result stays the same is tested.
+- After a shuffle, the chains, loops, strays and junctions have the same positions in the same order, and the rivals have the same conflicts.
 
-Lengths and angles are as the package measures them in F64, and those formulas are only tested.
+`join` is proved to fail as `join_indexes` does, and otherwise to give its answer with each index swapped for its point, so all of those hold for it too. `Curves.map` is proved to convert each point and change nothing else.
+
+Where the proofs stop:
+- They go by the package's own formulas for a length, an angle and whether two given links cross. Lengths and angles are in F64, and crossings use exact arithmetic. Those formulas are only tested.
+- `join` and `Curves.map` are proved for whole numbers and for a sample record (proved.stet), with any function that has no side effects. They treat every type alike.
+- They don't say that any link is made. A result with only strays would pass them.
 
 ## What's only tested
-- No two links cross or touch, apart from sharing an end. The package tests this with exact arithmetic, and the tests try every pair of links on generated scatters.
-- The right links and junctions are chosen. The tests recover known shapes, and compare the package with a plain version that tries every pair.
-- The order of the results, and that no call panics.
+The drawn tests use whole numbers, and also coordinates that round, such as tenths, with near ties and points that are almost in line.
+- The formulas above. The tests check every link and every pair of links with arithmetic of their own, which is exact for lengths and crossings.
+- The right links are chosen, and each refused one is marked at the right ends for the right reason. The tests recover known shapes, and compare the package with a plain version that tries every pair.
+- Each list in the result is in order, each curve starts and runs as described above, and a shuffle leaves the positions of the duplicates the same.
+- No call panics or runs forever.

@@ -33,6 +33,11 @@ test "a link may be as long as the gap limit, and no longer" {
   expect join_indexes(pair, Limits { max_gap: 0.0 }).strays == [0, 1]
 }
 
+test "the gap limit has no tolerance for coordinates that round" {
+  expect join_indexes([at(0.7, 0.0), at(0.8, 0.0)], Limits { max_gap: 0.1 }).strays == [0, 1]
+  expect join_indexes([at(0.1, 0.0), at(0.2, 0.0)], Limits { max_gap: 0.1 }).chains == [[0, 1]]
+}
+
 test "a turn may be as sharp as the turn limit, and no sharper" {
   square = [at(0.0, 0.0), at(0.0, 1.0), at(1.0, 0.0), at(1.0, 1.0)]
   expect join_indexes(square, Limits { max_gap: 1.0, max_turn_degrees: 90.0 }).loops
