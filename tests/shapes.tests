@@ -24,6 +24,10 @@ fn line(from: Point, dx: F64, dy: F64, count: Size) -> List<Point> {
   List.filled_by(count, i => at(from.x + F64(i) * dx, from.y + F64(i) * dy))
 }
 
+fn turned(point: Point, angle: F64) -> Point {
+  at(point.x * angle.cos() - point.y * angle.sin(), point.x * angle.sin() + point.y * angle.cos())
+}
+
 fn join(take points: List<Point>, max_gap: F64, max_turn_degrees: F64 = 60.0) -> Curves<Point> {
   var rng = random.new(1)
   rng.shuffle(edit points)
@@ -138,6 +142,13 @@ test "two rings that are about a sample apart come apart" (seed: u32) {
 test "a curve passes by a speck that's nearer to the dots on both sides of a link" {
   (stroke, speck) = (line(at(0.0, 0.0), 1.0, 0.0, 8), at(3.5, 0.45))
   curves = join(stroke + [speck], 1.5, each(40.0, 60.0))
+  expect curves.chains == [stroke] and curves.strays == [speck]
+}
+
+test "a slanting stroke keeps the sample that's next to a speck" {
+  stroke = line(at(0.0, 0.0), 1.0, 0.0, 6).map(point => turned(point, 1.0))
+  speck = turned(at(1.3, -0.7), 1.0)
+  curves = join(stroke + [speck], 2.5, 20.0)
   expect curves.chains == [stroke] and curves.strays == [speck]
 }
 
