@@ -152,6 +152,24 @@ test "a slanting stroke keeps the sample that's next to a speck" {
   expect curves.chains == [stroke] and curves.strays == [speck]
 }
 
+test "a stroke comes back whole beside a speck, wherever it lies and if it wavers" (seed: u32) {
+  var rng = random.new(seed)
+  (angle, origin) = (tau * rng.float(), [0.0, 1000.0, 5e6][rng.below(3)])
+  waver = [0.0, 0.001][rng.below(2)]
+  samples = List.filled_by(10, i => at(F64(i), waver * rng.float()))
+  speck = at(2.0 + 5.0 * rng.float(), [-0.5, 0.5][rng.below(2)] * (1.0 + rng.float()))
+  points = (samples + [speck])
+    .map(point => turned(point, angle))
+    .map(point => at(origin + point.x, origin + point.y))
+
+  stroke = points[..10].list()
+  for max_turn in [5.0, 10.0, 20.0, 30.0, 40.0] {
+    curves = join(points, 2.5, max_turn)
+    expect curves.chains == [stroke] or curves.chains == [stroke.reversed()]
+    expect curves.strays == [points[10]]
+  }
+}
+
 test "strays that lose their first choice don't pair up with each other" {
   (stroke, specks) = (line(at(0.0, 0.0), 1.0, 0.0, 9), [at(2.0, 1.5), at(6.0, 1.5)].list())
   curves = join(stroke + specks, 5.0)
