@@ -48,7 +48,7 @@ demo/main.stet draws a larger scatter and its curves: `stet build demo/main.stet
 | `duplicates` | Points that were set aside because an earlier one, their `original`, has exactly the same position. |
 
 ## How it works
-1. Each point proposes a link to its nearest neighbor, and to the nearest on the opposite side. If one of those leads to a dead end, it also proposes a straighter way past.
+1. Each point proposes a link to its nearest neighbor, and to the nearest on the opposite side. If one of those leads to a dead end, it also proposes a straighter way past, unless the curve could get there through the dead end.
 2. A link scores for each end that proposed it, and for how smoothly other links carry it on. Links are made from the best down, and one that breaks a rule is refused and marked as a junction.
 3. Points that still have room try again, twice. A link that nothing carries on waits until last, since it may be a rung between two strands.
 

@@ -93,7 +93,8 @@ fn Search.opposite_side(self) -> Limits {
 
 // A speck beside a curve draws off the dots on both sides of it, and then neither asks for the
 // other. So where a link leads to a dead end, the next dot ahead is proposed too, if that's
-// straighter.
+// straighter. But a good sample looks like a dead end when a speck has drawn it off, so a tip isn't
+// passed over if the curve could go on through it.
 fn Search.bypasses(self, rated: [Rated]) -> List<Proposal> {
   var pairs = Set<Pair>()
   for each in dead_ends(rated) {
@@ -103,9 +104,9 @@ fn Search.bypasses(self, rated: [Rated]) -> List<Proposal> {
       @opposite_side(),
       other => other != each.tip,
     ) {
-      if @links.turn(each.back.dot, each.dot, next) < each.back.turn {
-        pairs.add(Pair(each.dot, next))
-      }
+      is_straighter = @links.turn(each.back.dot, each.dot, next) < each.back.turn
+      is_tip_on_the_way = @links.limits.allows_turn(@links.turn(each.dot, each.tip, next))
+      if is_straighter and not is_tip_on_the_way { pairs.add(Pair(each.dot, next)) }
     }
   }
 

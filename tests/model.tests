@@ -105,7 +105,9 @@ fn Model.bypasses(self, dot: Int, proposed: [Pair]) -> List<Pair> {
 
   (turn, dead_end, back) = dead_ends.min() else return []
   ahead = @open_to(dot).filter(other => other != dead_end and @is_opposite(back, dot, other))
-  @nearest(dot, ahead).filter(next => @turn(back, dot, next) < turn).map(next => pair_of(dot, next))
+  @nearest(dot, ahead)
+    .filter(next => @turn(back, dot, next) < turn and @turn(dot, dead_end, next) > @max_turn + 1e-9)
+    .map(next => pair_of(dot, next))
 }
 
 fn Model.try_link(edit self, pair: Pair) {
