@@ -145,6 +145,12 @@ test "a curve passes by a speck that's nearer to the dots on both sides of a lin
   expect curves.chains == [stroke] and curves.strays == [speck]
 }
 
+test "a short stroke passes by a speck on either side of it" {
+  (stroke, speck) = (line(at(0.0, 0.0), 0.0, 1.0, 4), at(each(-0.45, 0.45), 1.5))
+  curves = join(stroke + [speck], 1.5)
+  expect curves.chains == [stroke] and curves.strays == [speck]
+}
+
 test "a slanting stroke keeps the sample that's next to a speck" {
   stroke = line(at(0.0, 0.0), 1.0, 0.0, 6).map(point => turned(point, 1.0))
   speck = turned(at(1.3, -0.7), 1.0)
