@@ -14,7 +14,7 @@
 
 ## Other rules
 - Points that tie for nearest are all proposed, so a tie shows up as a junction if they can't all be linked.
-- Of two links that score the same, the shorter wins, and then the one whose ends have the smaller x and y. So rotating a symmetric input may change its curves.
+- Of two links that score the same, the shorter wins, and then the one whose ends have the smaller x and y. So turning or mirroring an input may change its curves, but only where distances or turns tie.
 - The opposite side ends at a right angle. A turn limit over 90 degrees lets a sharper corner be made, but doesn't widen that search.
 - A link that nothing carries on is made only if it was proposed in the first round. So strays that lose their first choice don't pair up with each other.
 - A refused link is marked at each end that can't take it, or at both ends if its only fault is a crossing. That goes by the finished curves. A speck within the gap limit of a curve therefore puts a junction on the curve.

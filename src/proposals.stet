@@ -43,7 +43,11 @@ fn tally(take votes: List<Pair>) -> List<Proposal> {
 // A proposed link that a curve could come to by way of `back` and `dot`, but not leave by `tip`.
 data DeadEnd { back: Onward, dot: Int, tip: Int }
 
-// Returns only the straightest from each dot. Thousands may tie, and each would cost a search.
+// The dots on both sides of `dot`, whichever way the curve runs.
+fn DeadEnd.sides(self) -> Pair { Pair(@back.dot, @tip) }
+
+// Returns only the straightest way through each dot, which may lead to a dead end in both
+// directions. Thousands of ways may tie, and each would cost a search.
 fn dead_ends(rated: [Rated]) -> List<DeadEnd> {
   var found = rated.filter_map(each => match (each.from_low, each.from_high) {
     (some(back), none) => DeadEnd { back, dot: each.pair.low, tip: each.pair.high }
@@ -52,8 +56,9 @@ fn dead_ends(rated: [Rated]) -> List<DeadEnd> {
   })
 
   found.sort_by(each => (each.dot, each.back.turn, each.tip))
-  found.dedup_by(each => each.dot)
   found
+    .chunks_by(each => each.dot)
+    .flat_map(ways => ways.filter(each => each.sides() == ways[0].sides()))
 }
 
 type Search { links: read Links, tried: read Set<Pair>, tree: BoxTree }

@@ -103,7 +103,13 @@ fn Model.bypasses(self, dot: Int, proposed: [Pair]) -> List<Pair> {
     if @onward(tip, dot, proposed) is none { (turn, tip, back) } else { none }
   })
 
-  (turn, dead_end, back) = dead_ends.min() else return []
+  (turn, tip, back) = dead_ends.min() else return []
+  onward = @ways_past(back, dot, tip)
+  if dead_ends.has((turn, back, tip)) { onward + @ways_past(tip, dot, back) } else { onward }
+}
+
+fn Model.ways_past(self, back: Int, dot: Int, dead_end: Int) -> List<Pair> {
+  turn = @turn(back, dot, dead_end)
   ahead = @open_to(dot).filter(other => other != dead_end and @is_opposite(back, dot, other))
   @nearest(dot, ahead)
     .filter(next => @turn(back, dot, next) < turn and @turn(dot, dead_end, next) > @max_turn + 1e-9)
