@@ -3,3 +3,6 @@
 set -e
 stet build bench/main.stet -o tmp/bench
 tmp/bench 40000
+
+# This count isn't a whole number of rings.
+tmp/bench 1024
