@@ -4,5 +4,5 @@ set -e
 stet build bench/main.stet -o tmp/bench
 tmp/bench 40000
 
-# This count isn't a whole number of rings.
-tmp/bench 1024
+# Its checks have to be right at other sizes too. It rounds a size down to a square.
+for side in $(seq 3 40); do tmp/bench $((side * side)) > /dev/null; done
