@@ -1,5 +1,5 @@
 // Joins large inputs of several kinds, checks what comes back, and prints the time that each took.
-// Its one argument is the number of points in each.
+// Its one argument is the number of points in each, which has to be 9 or more.
 
 import dots { Curves, Limits, Point }
 import math { tau }
@@ -34,7 +34,7 @@ fn main() {
   anywhere = Limits { max_gap: F64.infinity() }
   var rng = random.new(2)
 
-  rings = List.filled_by(count, i => {
+  rings = List.filled_by(count - count % 25, i => {
     (ring, spot) = (i / 25, polar(4.0, tau * F64(i % 25) / 25.0))
     Point { x: spot.x + 10.0 * F64(ring % 200), y: spot.y + 10.0 * F64(ring / 200) }
   })
