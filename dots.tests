@@ -59,3 +59,32 @@ test "bad limits and coordinates are refused" {
   bad = each(at(F64.nan(), 0.0), at(0.0, F64.infinity()))
   expect join_indexes([at(0.0, 0.0), bad], Limits { max_gap: 1.0 }) fails :not_finite(1)
 }
+
+test "the first point that isn't finite is the one that's named" {
+  points = [at(0.0, 0.0), at(F64.nan(), 0.0), at(1.0, 0.0), at(0.0, -F64.infinity())]
+  expect join_indexes(points, Limits { max_gap: 1.0 }) fails :not_finite(1)
+}
+
+test "each point is asked for its position once" {
+  var asked = List<Int>()
+  _ = join(
+    [2, 0, 1, 0],
+    column => {
+      asked.push(column)
+      at(F64(column), 0.0)
+    },
+    Limits { max_gap: 1.0 },
+  )
+
+  expect asked.sorted() == [0, 0, 1, 2]
+}
+
+test "the turn limit is 60 degrees by default" {
+  expect Limits { max_gap: 1.0 } == Limits { max_gap: 1.0, max_turn_degrees: 60.0 }
+}
+
+test "two points whose distance overflows aren't linked, even with no gap limit" {
+  (far, limits) = (F64.max_value(), Limits { max_gap: F64.infinity() })
+  expect join_indexes([at(-far, 0.0), at(far, 0.0)], limits) == Curves { strays: [0, 1] }
+  expect join_indexes([at(0.0, 0.0), at(far, 0.0)], limits) == Curves { chains: [[0, 1]] }
+}
