@@ -37,7 +37,7 @@ demo/main.stet draws a larger scatter and its curves: `stet build demo/main.stet
 | `Limits` | |
 |-|-|
 | `max_gap` | The longest that a link may be, from 0 to infinity. Two or three times the usual spacing of the samples is a good start. |
-| `max_turn_degrees` | How far a curve may bend at one point, from 0 to 180. It's 60 by default. Use 90 for square corners, and less to keep close strands apart. |
+| `max_turn_degrees` | How far a curve may bend at one point, from 0 to 180. It's 60 by default. Use a little over 90 for square corners, since noise or rounding can put one just past 90, and less to keep close strands apart. |
 
 | `Curves` | |
 |-|-|
@@ -52,9 +52,14 @@ demo/main.stet draws a larger scatter and its curves: `stet build demo/main.stet
 2. A link scores for each end that proposed it, and for how smoothly other links carry it on. Links are made from the best down, and one that breaks a rule is refused and marked as a junction.
 3. Points that still have room try again, twice. A link that nothing carries on waits until last, since it may be a rung between two strands.
 
-Strands come apart best when they're farther from each other than their samples are. Closer ones often do, but expect junctions along them. Links never cross, so where two outlines do, they're cut or turned aside.
+Strands come apart best when they're farther from each other than their samples are. Closer ones often do, with junctions along them. But if a zigzag between them is within the turn limit, they can come back as one curve with no junction. Links never cross, so where two outlines do, they're cut or turned aside.
 
 A million points take 6 to 18 seconds on one core, and under 1 GB (bench/main.stet). A gap limit far above the spacing can be slower: pure noise with no gap limit and a turn limit of 1 degree takes 100 seconds.
+
+With such a gap limit, some inputs take time that grows with the square of their size, so keep the limit small for input that you don't control.
+- Many short strokes that face others which they can't join, such as the ticks of two rulers at right angles. 100,000 points take 8 seconds, or 30 with a turn limit of 30 degrees.
+- Many long, slanting links that run side by side.
+- Many points that each tie with a whole cluster, because it's too small for their distances to tell its points apart. This one takes that much memory too.
 
 ## What's proved
 These are proved of `join_indexes`, for every call that returns.
@@ -74,7 +79,8 @@ Where the proofs stop:
 
 ## What's only tested
 The drawn tests use whole numbers, and also coordinates that round, such as tenths, with near ties and points that are almost in line.
-- The formulas above. The tests check every link and every pair of links with arithmetic of their own, which is exact for lengths and crossings.
-- The right links are chosen, and each refused one is marked at the right ends for the right reason. The tests recover known shapes, and compare the package with a plain version that tries every pair.
+- The formulas above. The tests check every link and every pair of links with arithmetic of their own, which is exact for crossings, and lets a length round in its last digits.
+- The right links are chosen, and each refused one is marked at the right ends for the right reason. The tests recover known shapes, expect the same links when a scatter is turned or mirrored, and compare the package with a plain version that tries every pair.
 - Each list in the result is in order, each curve starts and runs as described above, and a shuffle leaves the positions of the duplicates the same.
+- Which `InvalidInput` a call fails with, and that `position` is called once for each point.
 - No call panics or runs forever.
