@@ -34,6 +34,9 @@ pub fn Bounds.union(self, other: Bounds) -> Bounds {
 
 pub fn Bounds.is_wide(self) -> Bool { @high.x - @low.x >= @high.y - @low.y }
 
+// The length of its longer side.
+pub fn Bounds.extent(self) -> F64 { max(@high.x - @low.x, @high.y - @low.y) }
+
 pub fn Bounds.distance_to(self, point: Point) -> F64 {
   dx = max(max(@low.x - point.x, point.x - @high.x), 0.0)
   dy = max(max(@low.y - point.y, point.y - @high.y), 0.0)

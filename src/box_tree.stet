@@ -1,9 +1,12 @@
 // A set of rectangles, arranged so that a search looks at few of them. Each node splits its
 // rectangles in half by count, so the tree is balanced however they're spread.
 
+part crowds
+
 import sorted
 import ./bounds { Bounds }
 import ./geometry { Point }
+import ./reach { Reach }
 
 const leaf_size = 8
 

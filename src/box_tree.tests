@@ -72,3 +72,14 @@ test "a search along a segment finds each one that it crosses" (seed: u32) {
     }
   }
 }
+
+test "a crowd is all the other points in reach" (seed: u32, count: u8) {
+  var rng = random.new(seed)
+  pixels = random_pixels(edit rng, count)
+  tree = tree_of(pixels.map(pixel => Bounds.around(pixel.point(), pixel.point())))
+  for distance in [0, 1, 5, rng.below(45)] {
+    expect tree.crowds(Reach { distance: F64(distance) }) == pixels.map(from => {
+      pixels.count(other => plain.squared_distance(from, other) <= distance * distance) - 1
+    })
+  }
+}

@@ -1,0 +1,89 @@
+// Counts each point's close neighbors. Two nodes that are wholly in or out of each other's reach
+// are settled in one step, so a dense blob doesn't cost a step for each pair of its points.
+
+part of box_tree
+
+// Returns how many other entries are close to each one, by its id. The entries have to be points,
+// with ids that count up from 0.
+pub fn BoxTree.crowds(self, reach: Reach) -> List<Int> {
+  var tally = Tally { changes: List.filled(@entries.size + 1, 0) }
+  if not @nodes.is_empty() { @count_inside(0, reach, edit tally) }
+
+  var crowds = List.filled(@entries.size, 0), crowd = 0
+  for slot, entry in @entries {
+    crowd += tally.changes[slot]
+    crowds[entry.id] = crowd
+  }
+
+  crowds
+}
+
+// Holds how much larger each slot's crowd is than the one before, so that it takes one step to add
+// to those of a whole node.
+type Tally { changes: List<Int> }
+
+// Notes that each entry of one node is close to each entry of the other.
+fn Tally.add(edit self, a: Node, b: Node) {
+  @changes[a.start] += b.end - b.start
+  @changes[a.end] -= b.end - b.start
+  @changes[b.start] += a.end - a.start
+  @changes[b.end] -= a.end - a.start
+}
+
+// A leaf that holds just this entry.
+fn BoxTree.leaf_of(self, slot: Size) -> Node {
+  Node { bounds: @entries[slot].bounds, start: slot, end: slot + 1 }
+}
+
+// Counts the close pairs that have both entries in one node.
+fn BoxTree.count_inside(self, index: Int, reach: Reach, edit tally: Tally) {
+  node = @nodes[index]
+  if node.is_leaf() {
+    for slot in node.start..node.end {
+      for other in node.start..slot { @count_pair(slot, other, reach, edit tally) }
+    }
+
+    return
+  }
+
+  // allow(may-not-terminate): the tree is balanced, so it's under 64 levels deep.
+  for child in [index + 1, node.second_child] { @count_inside(child, reach, edit tally) }
+  @count_between(index + 1, node.second_child, reach, edit tally)
+}
+
+// Counts the close pairs that have an entry in each of two nodes.
+fn BoxTree.count_between(self, a: Int, b: Int, reach: Reach, edit tally: Tally) {
+  (first, second) = (@nodes[a], @nodes[b])
+  if reach.spans_none(first.bounds, second.bounds) { return }
+  if reach.spans_all(first.bounds, second.bounds) { return tally.add(first, second) }
+
+  // Splitting the larger one keeps a tight cluster whole, whatever lies around it.
+  (larger, smaller) = if first.bounds.extent() > second.bounds.extent() { (a, b) } else { (b, a) }
+  node = @nodes[larger]
+  if node.is_leaf() {
+    for slot in node.start..node.end { @count_around(slot, smaller, reach, edit tally) }
+    return
+  }
+
+  // allow(may-not-terminate): each call goes a level down in one of the two nodes.
+  for child in [larger + 1, node.second_child] { @count_between(child, smaller, reach, edit tally) }
+}
+
+// Counts the close pairs of one entry with those of a node that doesn't hold it.
+fn BoxTree.count_around(self, slot: Size, index: Int, reach: Reach, edit tally: Tally) {
+  (single, node) = (@leaf_of(slot), @nodes[index])
+  if reach.spans_none(single.bounds, node.bounds) { return }
+  if reach.spans_all(single.bounds, node.bounds) { return tally.add(single, node) }
+  if node.is_leaf() {
+    for other in node.start..node.end { @count_pair(slot, other, reach, edit tally) }
+    return
+  }
+
+  // allow(may-not-terminate): the tree is balanced, so it's under 64 levels deep.
+  for child in [index + 1, node.second_child] { @count_around(slot, child, reach, edit tally) }
+}
+
+fn BoxTree.count_pair(self, slot: Size, other: Size, reach: Reach, edit tally: Tally) {
+  (a, b) = (@leaf_of(slot), @leaf_of(other))
+  if reach.spans(a.bounds.low, b.bounds.low) { tally.add(a, b) }
+}
