@@ -227,6 +227,30 @@ fn BoxTree.any_under(
   @any_under(index + 1, may_hold, accepts) or @any_under(node.second_child, may_hold, accepts)
 }
 
+// Returns the ids of the entries that are close to `from`, in no particular order. The entries have
+// to be points.
+pub fn BoxTree.close_to(self, from: Point, reach: Reach) -> List<Int> {
+  var ids = List<Int>()
+  if not @nodes.is_empty() { @gather_under(0, from, reach, edit ids) }
+  ids
+}
+
+fn BoxTree.gather_under(self, index: Int, from: Point, reach: Reach, edit ids: List<Int>) {
+  node = @nodes[index]
+  if not reach.may_span(from, node.bounds) { return }
+  if node.is_leaf() {
+    for slot in node.start..node.end {
+      if reach.spans(from, @entries[slot].bounds.low) { ids.push(@entries[slot].id) }
+    }
+
+    return
+  }
+
+  // allow(may-not-terminate): the tree is balanced, so it's under 64 levels deep.
+  @gather_under(index + 1, from, reach, edit ids)
+  @gather_under(node.second_child, from, reach, edit ids)
+}
+
 // The nearest entries that a search has found so far, which are all `distance` away.
 type Nearest { from: Point, distance: F64, ids: List<Int> = [] }
 

@@ -13,6 +13,14 @@ pub fn Reach.spans(self, a: Point, b: Point) -> Bool {
     and geometry.distance(a, b) <= @distance
 }
 
+// Returns false only if no point of the rectangle is close to `from`.
+pub fn Reach.may_span(self, from: Point, bounds: Bounds) -> Bool {
+  from.x - bounds.high.x <= @distance
+    and from.y - bounds.high.y <= @distance
+    and from.x - bounds.low.x >= -@distance
+    and from.y - bounds.low.y >= -@distance
+}
+
 // Returns true only if each point of one rectangle is close to each point of the other.
 pub fn Reach.spans_all(self, a: Bounds, b: Bounds) -> Bool {
   dx = max(a.high.x - b.low.x, b.high.x - a.low.x)

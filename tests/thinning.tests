@@ -1,0 +1,76 @@
+// A plain version of the merging, written from its rules, which tries every pair and has no tree.
+
+import random
+import /src/geometry { Point }
+import /src/merging { Merged }
+import /src/reach { Reach }
+import ./plain { Cell }
+import ./scans { Scan }
+
+pub data Plain { kept: List<Point>, merged: List<Merged<Point>> }
+
+fn place(point: Point) -> (F64, F64) { (point.x, point.y) }
+
+fn distinct_in_order(points: [Point]) -> List<Point> {
+  var distinct = points.sorted_by(place)
+  distinct.dedup()
+  distinct
+}
+
+pub fn thin_plainly(points: [Point], distance: F64) -> Plain {
+  distinct = distinct_in_order(points)
+  ranked = distinct.sorted_by(point => {
+    crowd = distinct.count(other => other != point and geometry.distance(point, other) <= distance)
+    (-crowd, point.x, point.y)
+  })
+
+  var kept = List<Point>()
+  for point in ranked {
+    if kept.all(other => geometry.distance(point, other) > distance) { kept.push(point) }
+  }
+
+  merged = distinct.filter(point => not kept.has(point)).map(point => {
+    nearest = kept.min_by(other => (geometry.distance(point, other), other.x, other.y))
+    Merged { point, keeper: nearest else panic("the first point is always kept") }
+  })
+
+  Plain { kept: kept.sorted_by(place), merged }
+}
+
+fn expect_agreement(points: [Point], distance: F64) {
+  dots = distinct_in_order(points)
+  thinned = merging.thin(dots, Reach { distance })
+  expect thin_plainly(points, distance) == Plain {
+    kept: thinned.kept.map(dot => dots[dot]),
+    merged: thinned.merged.map(each => each.map(dot => dots[dot])),
+  }
+}
+
+test "merging agrees with the plain version on a small grid" (cells: List<Cell>) {
+  for distance in [0.0, 0.5, 1.0, 1.5, 2.0, 5.0, 10.0] {
+    expect_agreement(cells.map(cell => cell.point()), distance)
+  }
+}
+
+test "merging agrees with the plain version on larger scatters, at any scale" (seed: u32) {
+  var rng = random.new(seed)
+  scale = [1.0, 0.1, 1e-140, 1e140, 1e-200, 5e-324, 8e306][rng.below(7)]
+  (width, height) = (rng.between(1, 40), rng.between(1, 40))
+  points = List.filled_by(rng.below(250), _ => Point {
+    x: F64(rng.below(width) - 20) * scale,
+    y: F64(rng.below(height) - 20) * scale,
+  })
+
+  expect_agreement(points, F64([1, 2, 5, 13, 22][rng.below(5)]) * scale)
+}
+
+test "merging agrees with the plain version on coordinates that round" (scan: Scan, seed: u32) {
+  var rng = random.new(seed)
+  count = rng.below(120)
+  expect_agreement(scan.draw(edit rng, count), [1e-16, 0.1, 0.2, 0.3, 0.5][rng.below(5)])
+}
+
+test "merging agrees with the plain version on any numbers" (points: List<Point>, distance: F64) {
+  if not distance.is_finite() { return }
+  expect_agreement(points.filter(point => point.is_finite()), distance.abs())
+}
