@@ -13,6 +13,8 @@ import ./src/limits as curve_limits
 import ./src/linking
 import ./src/links
 import ./src/matching
+import ./src/merging
+import ./src/reach { Reach }
 import ./src/renaming
 import ./src/tracing { Step }
 
@@ -22,9 +24,10 @@ pub type Junction<T> = junctions.Junction<T>
 pub type Rival<T> = junctions.Rival<T>
 pub type Conflict = links.Conflict
 pub type Duplicate<T> = distinct.Duplicate<T>
+pub type Merged<T> = merging.Merged<T>
 
-// Each point of the input is in exactly one chain, one loop, `strays` or `duplicates`. Below,
-// "earlier" means with a smaller x, or else a smaller y, and each list is in that order.
+// Each point of the input is in exactly one chain, one loop, `strays`, `duplicates` or `merged`.
+// Below, "earlier" means with a smaller x, or else a smaller y, and each list is in that order.
 pub data Curves<T> {
   // Open curves of two or more points. Each starts at its earlier end.
   chains: List<List<T>> = [],
@@ -41,16 +44,21 @@ pub data Curves<T> {
 
   // Points that were set aside, because one that was given before them has the same position.
   duplicates: List<Duplicate<T>> = [],
+
+  // Points that were left out, because they're within the merge distance of one that was kept.
+  // Each has its `keeper`, the nearest point that's on a curve or is a stray.
+  merged: List<Merged<T>> = [],
 }
 
 // `not_finite` holds the index of the first point that has an infinite or NaN coordinate.
-pub type InvalidInput = gap_limit | turn_limit | not_finite(Int)
+pub type InvalidInput = gap_limit | turn_limit | merge_distance | not_finite(Int)
 
 InvalidInput is Shown {
   fn text(self) -> Text {
     match self {
       :gap_limit => "max_gap has to be 0 or more"
       :turn_limit => "max_turn_degrees has to be from 0 to 180"
+      :merge_distance => "merge_distance has to be finite, and 0 or more"
       :not_finite(index) => "the point at index {index} has a coordinate that isn't finite"
     }
   }
@@ -79,10 +87,10 @@ pub fn join<T: Copy>(points: [T], position: fn(T) -> Point, limits: Limits) -> C
 pub fn join_indexes(positions: [Point], limits: Limits) -> Curves<Int> fails InvalidInput {
   claim succeeds == are_valid(positions, limits)
 
-  // Each point is placed once, or else is set aside once.
+  // Each point is placed once, or else is merged or set aside once.
   claim if succeeds {
     every index: Int {
-      times_placed(result, index) + distinct.count_among(result.duplicates, index)
+      times_listed(result, index) + distinct.count_among(result.duplicates, index)
         == Int(0 <= index < positions.size)
     }
   }
@@ -90,11 +98,11 @@ pub fn join_indexes(positions: [Point], limits: Limits) -> Curves<Int> fails Inv
   claim if succeeds { keeps_limits(result, positions, limits) }
   claim if succeeds { has_no_crossing(result, positions) }
 
-  // No position is placed twice, and a point is only set aside for an earlier one that's placed.
+  // No position is listed twice, and a point is only set aside for an earlier one that's listed.
   claim if succeeds {
     every j in 0..positions.size {
       every i in 0..j {
-        times_placed(result, i) == 0 or times_placed(result, j) == 0 or positions[i] != positions[j]
+        times_listed(result, i) == 0 or times_listed(result, j) == 0 or positions[i] != positions[j]
       }
     }
   }
@@ -103,26 +111,38 @@ pub fn join_indexes(positions: [Point], limits: Limits) -> Curves<Int> fails Inv
     every each in result.duplicates {
       each.original < each.point
         and positions[each.point] == positions[each.original]
-        and times_placed(result, each.original) == 1
+        and times_listed(result, each.original) == 1
     }
   }
 
   // The curves depend only on the distinct positions, which is why a shuffle can't change them.
   spec sorted = distinct.find(positions).dots
   claim if succeeds {
-    are_at_same_places(connect(sorted, limits), sorted, result, positions)
+    are_at_same_places(merge_and_connect(sorted, limits), sorted, result, positions)
   }
 
   if not limits.max_gap >= 0.0 { fail :gap_limit }
   if not 0.0 <= limits.max_turn_degrees <= 180.0 { fail :turn_limit }
+  if not 0.0 <= limits.merge_distance <= F64.max_value() { fail :merge_distance }
   if positions.find_where(point => not point.is_finite()) is some(index) { fail :not_finite(index) }
 
   found = distinct.find(positions)
-  by_dot = connect(found.dots, limits)
+  by_dot = merge_and_connect(found.dots, limits)
   named = renaming.rename(by_dot, found.firsts)
   proof renaming.limits_are_kept(named, positions, by_dot, found.dots, found.firsts, limits)
   proof renaming.no_crossing_is_made(named, positions, by_dot, found.dots, found.firsts)
   Curves { ..named, duplicates: found.duplicates }
+}
+
+// Merges those of `dots` that lie close together, and connects the rest. The dots are distinct and
+// in order, and the result names them by their indexes in that list.
+fn merge_and_connect(dots: [Point], limits: Limits) -> Curves<Int> {
+  proved require geometry.are_finite(dots)
+
+  thinned = merging.thin(dots, Reach { distance: limits.merge_distance })
+  kept = thinned.kept.map(dot => dots[dot])
+  named = renaming.rename(connect(kept, limits), thinned.kept)
+  Curves { ..named, merged: thinned.merged }
 }
 
 // Returns the curves through `dots`, which are distinct and in order, by their indexes in that
@@ -154,6 +174,8 @@ pub spec fn is_looked_up<T>(by_index: Curves<Int>, curves: Curves<T>, points: [T
 pub spec fn are_valid(positions: [Point], limits: Limits) -> Bool {
   limits.max_gap >= 0.0
     and 0.0 <= limits.max_turn_degrees <= 180.0
+    and limits.merge_distance >= 0.0
+    and limits.merge_distance.is_finite()
     and every point in positions { point.is_finite() }
 }
 
@@ -182,6 +204,11 @@ pub spec fn times_placed(curves: Curves<Int>, index: Int) -> Int {
     + curves.strays.count_of(index)
 }
 
+// The same, along with how often it's merged into another.
+pub spec fn times_listed(curves: Curves<Int>, index: Int) -> Int {
+  times_placed(curves, index) + merging.count_among(curves.merged, index)
+}
+
 // Returns the same curves, with each point replaced by what `convert` makes of it.
 pub fn Curves.map<T, U>(self, convert: fn(T) -> U) -> Curves<U> {
   claim matching.results_match(self, result, (from, to) => identical(to, convert(from)))
@@ -194,5 +221,6 @@ pub fn Curves.map<T, U>(self, convert: fn(T) -> U) -> Curves<U> {
     duplicates: @duplicates.map(each => {
       Duplicate { point: convert(each.point), original: convert(each.original) }
     }),
+    merged: @merged.map(each => each.map(convert)),
   }
 }

@@ -4,8 +4,9 @@ import ./geometry { Point }
 
 // `max_gap` is the longest that a link may be, in the units of the points, and may be infinite.
 // `max_turn_degrees` is how far a curve may bend at one point: 0 keeps it straight, 90 allows a
-// square corner, and 180 allows any.
-pub data Limits { max_gap: F64, max_turn_degrees: F64 = 60.0 }
+// square corner, and 180 allows any. Points that are within `merge_distance` of each other are
+// thinned out before any are linked. It has to be finite, and 0 merges none.
+pub data Limits { max_gap: F64, max_turn_degrees: F64 = 60.0, merge_distance: F64 = 0.0 }
 
 // A turn may be this many degrees over, so that rounding doesn't break a hexagon at a limit of 60.
 const turn_tolerance = 1e-9

@@ -1,6 +1,6 @@
 // Says when two results have the same form, and corresponding points in the same places.
 
-import ../dots { Curves, Duplicate, Junction }
+import ../dots { Curves, Duplicate, Junction, Merged }
 
 pub spec fn results_match<T, U>(a: Curves<T>, b: Curves<U>, alike: fn(T, U) -> Bool) -> Bool {
   curves_match(a, b, alike) and duplicates_match(a.duplicates, b.duplicates, alike)
@@ -11,6 +11,7 @@ pub spec fn curves_match<T, U>(a: Curves<T>, b: Curves<U>, alike: fn(T, U) -> Bo
   paths_match(a.chains, b.chains, alike)
     and paths_match(a.loops, b.loops, alike)
     and points_match(a.strays, b.strays, alike)
+    and merges_match(a.merged, b.merged, alike)
     and a.junctions.size == b.junctions.size
     and every i in 0..a.junctions.size { junctions_match(a.junctions[i], b.junctions[i], alike) }
 }
@@ -26,6 +27,12 @@ pub spec fn paths_match<T, U>(a: [List<T>], b: [List<U>], alike: fn(T, U) -> Boo
 pub spec fn junctions_match<T, U>(a: Junction<T>, b: Junction<U>, alike: fn(T, U) -> Bool) -> Bool {
   alike(a.point, b.point) and a.rivals.size == b.rivals.size and every i in 0..a.rivals.size {
     alike(a.rivals[i].point, b.rivals[i].point) and a.rivals[i].conflict == b.rivals[i].conflict
+  }
+}
+
+pub spec fn merges_match<T, U>(a: [Merged<T>], b: [Merged<U>], alike: fn(T, U) -> Bool) -> Bool {
+  a.size == b.size and every i in 0..a.size {
+    alike(a[i].point, b[i].point) and alike(a[i].keeper, b[i].keeper)
   }
 }
 

@@ -12,6 +12,10 @@ pub fn Merged.map<T, U>(self, convert: fn(T) -> U) -> Merged<U> {
   Merged { point: convert(@point), keeper: convert(@keeper) }
 }
 
+pub spec fn count_among(merged: [Merged<Int>], dot: Int) -> Int {
+  merged.count(each => each.point == dot)
+}
+
 // Both lists name dots by their indexes, and are in order.
 pub data Thinned { kept: List<Int> = [], merged: List<Merged<Int>> = [] }
 

@@ -136,15 +136,18 @@ test "the rules hold for every set of points on a 3 by 3 grid" {
   }
 }
 
-test "any numbers are either refused or all placed" (points: List<dots.Point>, limits: Limits) {
+test "any numbers are either refused or all placed" (points: List<dots.Point>, drawn: Limits) {
+  limits = each(Limits { ..drawn, merge_distance: 0.0 }, drawn)
   curves = dots.join_indexes(points, limits) catch _ {
     expect points.any(point => not (point.x.is_finite() and point.y.is_finite()))
       or not (limits.max_gap >= 0.0 and 0.0 <= limits.max_turn_degrees <= 180.0)
+      or not (limits.merge_distance >= 0.0 and limits.merge_distance.is_finite())
 
     return
   }
 
   placed = curves.chains.flatten() + curves.loops.flatten() + curves.strays
-  expect (placed + curves.duplicates.map(each => each.point)).sorted()
-    == List.filled_by(points.size, i => i)
+  left_out = curves.duplicates.map(each => each.point) + curves.merged.map(each => each.point)
+  expect (placed + left_out).sorted() == List.filled_by(points.size, i => i)
+  if limits.merge_distance == 0.0 { expect curves.merged == [] }
 }
