@@ -108,6 +108,36 @@ fn expect_rules(pixels: [Pixel], seed: u32, scale: F64 = 1.0) {
   expect join(shuffled, gap, turn, scale) == curves
 }
 
+// The kept points have to give the same curves alone, so the rules for links are checked on those.
+fn expect_merging_rules(pixels: [Pixel], seed: u32) {
+  var rng = random.new(seed)
+  (gap, turn) = (gaps[rng.below(gaps.size)], turns[rng.below(turns.size)])
+  distance = rng.between(1, 5)
+  limits = Limits { max_gap: F64(gap), max_turn_degrees: F64(turn), merge_distance: F64(distance) }
+  curves = dots.join(pixels, pixel => pixel.point(), limits)
+
+  kept = curves.chains.flatten() + curves.loops.flatten() + curves.strays
+  listed = kept + curves.merged.map(each => each.point)
+  expect Set.of(listed) == Set.of(pixels) and listed.size == Set.of(pixels).size
+  expect curves.duplicates == join(pixels, gap, turn).duplicates
+  expect is_rising(curves.merged.map(each => each.point))
+  for each in curves.merged {
+    expect kept.has(each.keeper)
+    expect plain.squared_distance(each.point, each.keeper) <= distance * distance
+  }
+
+  for i, a in kept {
+    expect kept[..i].all(b => plain.squared_distance(a, b) > distance * distance)
+  }
+
+  expect Curves { ..curves, duplicates: [], merged: [] } == join(kept, gap, turn)
+  expect_rules(kept, seed)
+
+  var shuffled = copy pixels
+  rng.shuffle(edit shuffled)
+  expect dots.join(shuffled, pixel => pixel.point(), limits) == curves
+}
+
 fn scatter(seed: u32, count: Size) -> List<Pixel> {
   var rng = random.stream(seed, 1)
   (width, height) = (rng.between(1, 40), rng.between(1, 40))
@@ -119,6 +149,14 @@ test "the rules hold on a small grid" (cells: List<Cell>, seed: u32) {
 }
 
 test "the rules hold on larger scatters" (seed: u32) { expect_rules(scatter(seed, 150), seed) }
+
+test "the rules hold on a small grid that's merged" (cells: List<Cell>, seed: u32) {
+  expect_merging_rules(cells.map(cell => cell.pixel()), seed)
+}
+
+test "the rules hold on larger scatters that are merged" (seed: u32) {
+  expect_merging_rules(scatter(seed, 150), seed)
+}
 
 test "the rules hold for huge and tiny coordinates" (seed: u32) {
   for exponent in [-1000, -520, 520, 1019] {

@@ -1,24 +1,18 @@
 // A plain version of the merging, written from its rules, which tries every pair and has no tree.
 
+import dots { Curves, Limits, Merged, Point }
 import random
-import /src/geometry { Point }
-import /src/merging { Merged }
-import /src/reach { Reach }
+import /src/geometry
 import ./plain { Cell }
 import ./scans { Scan }
 
-pub data Plain { kept: List<Point>, merged: List<Merged<Point>> }
+data Plain { kept: List<Point>, merged: List<Merged<Point>> }
 
 fn place(point: Point) -> (F64, F64) { (point.x, point.y) }
 
-fn distinct_in_order(points: [Point]) -> List<Point> {
+fn thin_plainly(points: [Point], distance: F64) -> Plain {
   var distinct = points.sorted_by(place)
   distinct.dedup()
-  distinct
-}
-
-pub fn thin_plainly(points: [Point], distance: F64) -> Plain {
-  distinct = distinct_in_order(points)
   ranked = distinct.sorted_by(point => {
     crowd = distinct.count(other => other != point and geometry.distance(point, other) <= distance)
     (-crowd, point.x, point.y)
@@ -37,13 +31,13 @@ pub fn thin_plainly(points: [Point], distance: F64) -> Plain {
   Plain { kept: kept.sorted_by(place), merged }
 }
 
+// The curves have to be those that the plain version's kept points give alone.
 fn expect_agreement(points: [Point], distance: F64) {
-  dots = distinct_in_order(points)
-  thinned = merging.thin(dots, Reach { distance })
-  expect thin_plainly(points, distance) == Plain {
-    kept: thinned.kept.map(dot => dots[dot]),
-    merged: thinned.merged.map(each => each.map(dot => dots[dot])),
-  }
+  thinned = thin_plainly(points, distance)
+  limits = Limits { max_gap: 2.5 * distance }
+  alone = dots.join(thinned.kept, point => point, limits)
+  curves = dots.join(points, point => point, Limits { ..limits, merge_distance: distance })
+  expect Curves { ..curves, duplicates: [] } == Curves { ..alone, merged: thinned.merged }
 }
 
 test "merging agrees with the plain version on a small grid" (cells: List<Cell>) {
