@@ -22,7 +22,7 @@ fn run(name: Str, take points: List<Point>, limits: Limits, is_right: fn(Curves<
   placed = curves.chains.sum(chain => chain.size)
     + curves.loops.sum(ring => ring.size)
     + curves.strays.size
-  if placed + curves.duplicates.size != points.size or not is_right(curves) {
+  if placed + curves.duplicates.size + curves.merged.size != points.size or not is_right(curves) {
     fail WrongCurves { input: name }
   }
 }
@@ -73,4 +73,41 @@ fn main() {
     near,
     curves => curves.strays.size == 1,
   )
+
+  run_merging(side, circle, lattice, noise)
+}
+
+// The lattice and the noise are squares that are `side` wide.
+fn run_merging(side: Int, circle: [Point], lattice: [Point], noise: [Point]) {
+  // Each point is close to about ten others.
+  strokes = List.filled_by(side * side, i => {
+    Point { x: F64(i % side / 2), y: 20.0 * F64(i / side) + 0.1 * F64(i % side % 2) }
+  })
+
+  run("doubled strokes, merged", strokes, merging(2.5), curves => {
+    curves.loops.is_empty() and curves.chains.size + curves.strays.size == side
+  })
+
+  run("noise, barely merged", noise, Limits { max_gap: 2.0, merge_distance: 0.01 }, _ => true)
+  run("a blob, merged whole", lattice, merging(1.5 * F64(side)), curves => {
+    curves.strays.size == 1 and curves.merged.size == lattice.size - 1
+  })
+
+  // These are the slow cases, since the edge of each point's reach runs through many others.
+  run("a blob, merged in parts", noise, merging(0.4 * F64(side)), curves => {
+    not curves.merged.is_empty()
+  })
+
+  speck = noise.map(point => Point { x: 1e-12 * point.x, y: 1e-12 * point.y })
+  half = circle.size / 2
+  run(
+    "a tiny blob, just in reach of an arc",
+    speck[..half] + circle[half..],
+    merging(1.0),
+    curves => { not curves.merged.is_empty() },
+  )
+}
+
+fn merging(merge_distance: F64) -> Limits {
+  Limits { max_gap: 3.0 * merge_distance, merge_distance }
 }
