@@ -97,6 +97,8 @@ pub fn join_indexes(positions: [Point], limits: Limits) -> Curves<Int> fails Inv
 
   claim if succeeds { keeps_limits(result, positions, limits) }
   claim if succeeds { has_no_crossing(result, positions) }
+  claim if succeeds { is_thinned(result, positions, limits) }
+  claim if succeeds and limits.merge_distance == 0.0 { result.merged.is_empty() }
 
   // No position is listed twice, and a point is only set aside for an earlier one that's listed.
   claim if succeeds {
@@ -131,17 +133,28 @@ pub fn join_indexes(positions: [Point], limits: Limits) -> Curves<Int> fails Inv
   named = renaming.rename(by_dot, found.firsts)
   proof renaming.limits_are_kept(named, positions, by_dot, found.dots, found.firsts, limits)
   proof renaming.no_crossing_is_made(named, positions, by_dot, found.dots, found.firsts)
+  prove are_at_same_places(by_dot, found.dots, named, positions)
+  proof renaming.thinning_is_kept(named, positions, by_dot, found.dots, found.firsts, limits)
   Curves { ..named, duplicates: found.duplicates }
 }
 
 // Merges those of `dots` that lie close together, and connects the rest. The dots are distinct and
 // in order, and the result names them by their indexes in that list.
 fn merge_and_connect(dots: [Point], limits: Limits) -> Curves<Int> {
-  proved require geometry.are_finite(dots)
+  proved require geometry.are_finite(dots), distinct.is_rising(dots)
+  proved require every dot in dots { identical(dot.canonical(), dot) }
+
+  claim every dot: Int { times_listed(result, dot) == Int(0 <= dot < dots.size) }
+  claim keeps_limits(result, dots, limits) and has_no_crossing(result, dots)
+  claim is_thinned(result, dots, limits)
+  claim if limits.merge_distance == 0.0 { result.merged.is_empty() }
 
   thinned = merging.thin(dots, Reach { distance: limits.merge_distance })
   kept = thinned.kept.map(dot => dots[dot])
-  named = renaming.rename(connect(kept, limits), thinned.kept)
+  by_kept = connect(kept, limits)
+  named = renaming.rename(by_kept, thinned.kept)
+  proof renaming.limits_are_kept(named, dots, by_kept, kept, thinned.kept, limits)
+  proof renaming.no_crossing_is_made(named, dots, by_kept, kept, thinned.kept)
   Curves { ..named, merged: thinned.merged }
 }
 
@@ -152,6 +165,7 @@ fn connect(dots: [Point], limits: Limits) -> Curves<Int> {
 
   claim every dot: Int { times_placed(result, dot) == Int(0 <= dot < dots.size) }
   claim keeps_limits(result, dots, limits) and has_no_crossing(result, dots)
+  claim result.merged.is_empty()
 
   outcome = linking.link(dots, limits)
   paths = tracing.follow(outcome.links)
@@ -195,6 +209,23 @@ pub spec fn has_no_crossing(curves: Curves<Int>, positions: [Point]) -> Bool {
       }
     }
   }
+}
+
+// Whether each merged point is close to its keeper, which is on a curve or is a stray, and no two
+// points that are placed like that are close to each other.
+pub spec fn is_thinned(curves: Curves<Int>, positions: [Point], limits: Limits) -> Bool {
+  reach = Reach { distance: limits.merge_distance }
+  (every each in curves.merged {
+    reach.spans_between(positions, each.keeper, each.point)
+      and times_placed(curves, each.keeper) == 1
+  })
+    and every a in 0..positions.size {
+      every b in 0..positions.size {
+        if a != b and times_placed(curves, a) > 0 and times_placed(curves, b) > 0 {
+          not reach.spans_between(positions, a, b)
+        }
+      }
+    }
 }
 
 // How often a point appears in the chains, the loops and the strays together.

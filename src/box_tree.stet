@@ -227,20 +227,45 @@ fn BoxTree.any_under(
   @any_under(index + 1, may_hold, accepts) or @any_under(node.second_child, may_hold, accepts)
 }
 
+pub fn Entry.is_close(self, from: Point, reach: Reach) -> Bool { reach.spans(from, @bounds.low) }
+
 // Returns the ids of the entries that are close to `from`, in no particular order. The entries have
 // to be points.
 pub fn BoxTree.close_to(self, from: Point, reach: Reach) -> List<Int> {
+  proved require from.is_finite()
+
+  claim every id in result {
+    any entry in @entries { entry.id == id and entry.is_close(from, reach) }
+  }
+
+  claim every entry in @entries {
+    if entry.bounds.low.is_finite() and entry.is_close(from, reach) { result.has(entry.id) }
+  }
+
   var ids = List<Int>()
   if not @nodes.is_empty() { @gather_under(0, from, reach, edit ids) }
   ids
 }
 
 fn BoxTree.gather_under(self, index: Int, from: Point, reach: Reach, edit ids: List<Int>) {
+  proved require from.is_finite()
+
+  claim every id in old ids { ids.has(id) }
+  claim every id in ids {
+    (old ids).has(id) or any entry in @entries { entry.id == id and entry.is_close(from, reach) }
+  }
+
+  claim every slot in @nodes[index].start..@nodes[index].end {
+    if @entries[slot].bounds.low.is_finite() and @entries[slot].is_close(from, reach) {
+      ids.has(@entries[slot].id)
+    }
+  }
+
   node = @nodes[index]
   if not reach.may_span(from, node.bounds) { return }
   if node.is_leaf() {
     for slot in node.start..node.end {
-      if reach.spans(from, @entries[slot].bounds.low) { ids.push(@entries[slot].id) }
+      if @entries[slot].is_close(from, reach) { ids.push(@entries[slot].id) }
     }
 
     return

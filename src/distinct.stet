@@ -85,7 +85,7 @@ pub proof fn shuffling_keeps_dots(given: [Point], shuffled: [Point]) {
   sorted_sets_agree(find(given).dots, find(shuffled).dots)
 }
 
-spec fn is_rising(dots: [Point]) -> Bool {
+pub spec fn is_rising(dots: [Point]) -> Bool {
   every j in 0..dots.size {
     every i in 0..j { dots[i].is_before(dots[j]) }
   }

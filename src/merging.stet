@@ -2,8 +2,9 @@
 
 import ./bounds { Bounds }
 import ./box_tree { BoxTree, Entry }
+import ./distinct
 import ./geometry { Point }
-import ./reach { Reach }
+import ./reach { Reach, closeness_is_mutual, zero_spans_no_gap }
 
 // A point that was left off the curves, and the nearest one that was kept.
 pub data Merged<T> { point: T, keeper: T }
@@ -21,14 +22,53 @@ pub data Thinned { kept: List<Int> = [], merged: List<Merged<Int>> = [] }
 
 // The dots have to be distinct and in order of position, which is the order that breaks ties.
 pub fn thin(dots: [Point], reach: Reach) -> Thinned {
-  proved require geometry.are_finite(dots)
+  proved require geometry.are_finite(dots), distinct.is_rising(dots)
+
+  claim every dot: Int {
+    result.kept.count_of(dot) + count_among(result.merged, dot) == Int(0 <= dot < dots.size)
+  }
+
+  claim every dot in result.kept { 0 <= dot < dots.size }
+  claim result.kept.all_distinct(dot => dot)
+  claim every each in result.merged {
+    result.kept.has(each.keeper) and reach.spans_between(dots, each.keeper, each.point)
+  }
+
+  claim every a in result.kept {
+    every b in result.kept { a == b or not reach.spans_between(dots, a, b) }
+  }
+
+  claim if reach.distance == 0.0 { result.merged.is_empty() }
 
   if reach.distance == 0.0 {
+    prove every a in 0..dots.size {
+      every b in 0..dots.size {
+        if a != b { not reach.spans(dots[a], dots[b]) }
+      }
+    } by {
+      zero_spans_no_gap(reach, dots[a], dots[b])
+    }
+
     return Thinned { kept: List.filled_by(dots.size, dot => dot) }
   }
 
+  keepers = find_keepers(dots, reach)
   var thinned = Thinned {}
-  for dot, found in find_keepers(dots, reach) {
+  for dot, found in keepers {
+    invariant every each: Int {
+      thinned.kept.count_of(each) + count_among(thinned.merged, each) == Int(0 <= each < dot)
+    }
+
+    invariant every each in thinned.kept { 0 <= each < dot and keepers[each] == each }
+    invariant every each in 0..dot {
+      if keepers[each] == each { thinned.kept.has(each) }
+    }
+
+    invariant thinned.kept.all_distinct(each => each)
+    invariant every each in thinned.merged {
+      0 <= each.point < dot and keepers[each.point] == each.keeper and each.keeper != each.point
+    }
+
     keeper = found else panic("each dot has had its turn")
     if keeper == dot {
       thinned.kept.push(dot)
@@ -40,12 +80,40 @@ pub fn thin(dots: [Point], reach: Reach) -> Thinned {
   thinned
 }
 
+// Whether each dot that has a keeper is close to it, and all that's close to a kept dot is merged.
+spec fn are_sound(keepers: [Int?], dots: [Point], reach: Reach) -> Bool {
+  keepers.size == dots.size
+    and (every dot in 0..dots.size {
+      if keepers[dot] is some(keeper) and keeper != dot {
+        reach.spans_between(dots, keeper, dot) and keepers[keeper] == keeper
+      }
+    })
+    and every kept in 0..dots.size {
+      every dot in 0..dots.size {
+        if keepers[kept] == kept and dot != kept and reach.spans_between(dots, kept, dot) {
+          keepers[dot] is not none and keepers[dot] != dot
+        }
+      }
+    }
+}
+
 // Returns the nearest kept dot to each dot. One that's kept is its own keeper.
 fn find_keepers(dots: [Point], reach: Reach) -> List<Int?> {
   proved require geometry.are_finite(dots)
 
-  entries = List.filled_by(dots.size, id => Entry { id, bounds: Bounds.around(dots[id], dots[id]) })
+  claim are_sound(result, dots, reach)
+
+  entries =
+    List.filled_by(dots.size, id => Entry { id, bounds: Bounds { low: dots[id], high: dots[id] } })
+  spec given = entries
   tree = BoxTree(entries)
+  prove every entry in tree.entries {
+    0 <= entry.id < dots.size and identical(entry.bounds.low, dots[entry.id])
+  }
+
+  prove every dot in 0..dots.size {
+    any entry in tree.entries { identical(entry, given[dot]) }
+  }
 
   // The sort is stable, so equal crowds stay in order of position.
   crowds = tree.crowds(reach)
@@ -55,17 +123,43 @@ fn find_keepers(dots: [Point], reach: Reach) -> List<Int?> {
   // Only kept dots search. They're far apart, so few of them find any one dot, even in a blob.
   var keepers = List<Int?>.filled(dots.size, none)
   for dot in order {
-    if keepers[dot] is not none { continue }
-    for other in tree.close_to(dots[dot], reach) {
-      keepers[other] = if keepers[other] is some(rival) {
-        nearer(dots, other, rival, dot)
-      } else {
-        dot
-      }
+    invariant are_sound(keepers, dots, reach)
+
+    if keepers[dot] is none {
+      keep(dot, tree.close_to(dots[dot], reach), edit keepers, dots, reach)
     }
   }
 
   keepers
+}
+
+// Keeps `dot`, and makes it the keeper of each dot that's `close` to it and has no nearer one.
+fn keep(dot: Int, close: [Int], edit keepers: [Int?], dots: [Point], reach: Reach) {
+  proved require geometry.are_finite(dots), are_sound(keepers, dots, reach)
+  proved require 0 <= dot < dots.size, keepers[dot] is none
+  proved require every other in close { reach.spans_between(dots, dot, other) }
+  proved require every other in 0..dots.size {
+    if reach.spans_between(dots, dot, other) { close.has(other) }
+  }
+
+  claim are_sound(keepers, dots, reach)
+
+  // A kept dot that's close to this one would have merged it.
+  prove every other in close { keepers[other] != other } by {
+    closeness_is_mutual(reach, dots[dot], dots[other])
+  }
+
+  for done, other in close {
+    invariant every each in 0..dots.size {
+      keepers[each] == (old keepers)[each] or (keepers[each] == dot and close.has(each))
+    }
+
+    invariant every each in close[..done] { keepers[each] is not none }
+
+    keepers[other] = nearer(dots, other, keepers[other] else dot, dot)
+  }
+
+  keepers[dot] = dot
 }
 
 // Returns whichever of `a` and `b` is nearer to `dot`, or the earlier one if they tie.

@@ -5,20 +5,36 @@ import ./geometry { Point }
 
 pub data Reach { distance: F64 }
 
-// Whether the two points are close. A length is never less than its sides, so testing those changes
-// no answer. It lets a proof see that a search may skip what's outside a square.
+// Whether the two points are close. This is just `geometry.distance(a, b) <= @distance`, but
+// written so that a proof can see that their order makes no difference, and that both lie in a
+// square.
 pub fn Reach.spans(self, a: Point, b: Point) -> Bool {
-  (a.x - b.x).abs() <= @distance
-    and (a.y - b.y).abs() <= @distance
-    and geometry.distance(a, b) <= @distance
+  (dx, dy) = (difference(a.x, b.x), difference(a.y, b.y))
+  dx <= @distance and dy <= @distance and geometry.length(dx, dy) <= @distance
 }
+
+// The same, for two indexes into `points`.
+pub spec fn Reach.spans_between(self, points: [Point], a: Int, b: Int) -> Bool {
+  0 <= a < points.size and 0 <= b < points.size and @spans(points[a], points[b])
+}
+
+fn difference(a: F64, b: F64) -> F64 { max(a, b) - min(a, b) }
 
 // Returns false only if no point of the rectangle is close to `from`.
 pub fn Reach.may_span(self, from: Point, bounds: Bounds) -> Bool {
-  from.x - bounds.high.x <= @distance
-    and from.y - bounds.high.y <= @distance
-    and from.x - bounds.low.x >= -@distance
-    and from.y - bounds.low.y >= -@distance
+  claim every point: Point {
+    if from.is_finite() and point.is_finite() and bounds.has(point) and @spans(from, point) {
+      result
+    }
+  } by {
+    gap_is_least(from.x, point.x, bounds.low.x, bounds.high.x)
+    gap_is_least(from.y, point.y, bounds.low.y, bounds.high.y)
+  }
+
+  (from.x <= bounds.high.x or from.x - bounds.high.x <= @distance)
+    and (from.y <= bounds.high.y or from.y - bounds.high.y <= @distance)
+    and (bounds.low.x <= from.x or bounds.low.x - from.x <= @distance)
+    and (bounds.low.y <= from.y or bounds.low.y - from.y <= @distance)
 }
 
 // Returns true only if each point of one rectangle is close to each point of the other.
@@ -39,4 +55,40 @@ pub fn Reach.spans_none(self, a: Bounds, b: Bounds) -> Bool {
 // settle even an exact tie. Where `length` turns to hypot, that can be off in the last digit.
 fn Reach.margin(self) -> F64 {
   if 1e-130 < @distance < 1e130 { 0.0 } else { 4.0 * (@distance - @distance.nextafter(0.0)) }
+}
+
+pub proof fn closeness_is_mutual(reach: Reach, a: Point, b: Point) {
+  require a.is_finite(), b.is_finite()
+
+  claim reach.spans(a, b) == reach.spans(b, a)
+
+  prove identical(difference(a.x, b.x), difference(b.x, a.x))
+  prove identical(difference(a.y, b.y), difference(b.y, a.y))
+}
+
+pub proof fn canonical_keeps_closeness(reach: Reach, a: Point, b: Point) {
+  require a.is_finite(), b.is_finite()
+
+  claim reach.spans(a.canonical(), b.canonical()) == reach.spans(a, b)
+
+  prove identical(difference(a.canonical().x, b.canonical().x), difference(a.x, b.x))
+  prove identical(difference(a.canonical().y, b.canonical().y), difference(a.y, b.y))
+}
+
+pub proof fn zero_spans_no_gap(reach: Reach, a: Point, b: Point) {
+  require reach.distance == 0.0, a.is_finite(), b.is_finite(), a != b
+
+  claim not reach.spans(a, b)
+}
+
+// No number in a range is nearer than the range's end.
+proof fn gap_is_least(from: F64, to: F64, low: F64, high: F64) {
+  claim if from.is_finite() and to.is_finite() and low <= to <= high {
+    (from <= high or from - high <= difference(from, to))
+      and (low <= from or low - from <= difference(from, to))
+  }
+
+  if not (from.is_finite() and to.is_finite() and low <= to <= high) { return }
+  if high < from { prove from - high <= from - to }
+  if from < low { prove low - from <= to - from }
 }

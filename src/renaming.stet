@@ -1,15 +1,25 @@
-// Replaces each dot with its name, which is its index in the caller's input.
+// Replaces each dot with its name, which is its index in a longer list: the dots before any were
+// merged, or the caller's input.
 
-import ../dots { Curves, Limits, Point, has_no_crossing, keeps_limits, times_placed }
+import ../dots {
+  Curves, Limits, Merged, Point, has_no_crossing, is_thinned, keeps_limits, times_listed,
+  times_placed,
+}
 import ./geometry
 import ./matching
+import ./merging
+import ./reach { Reach, canonical_keeps_closeness }
 import ./tracing { Step, count_in }
 
 pub fn rename(curves: Curves<Int>, names: [Int]) -> Curves<Int> {
   proved require names.all_distinct(name => name)
-  proved require every dot: Int { times_placed(curves, dot) == Int(0 <= dot < names.size) }
+  proved require every dot: Int { times_listed(curves, dot) == Int(0 <= dot < names.size) }
 
-  claim every name: Int { times_placed(result, name) == names.count_of(name) }
+  claim every name: Int { times_listed(result, name) == names.count_of(name) }
+  claim every name: Int {
+    times_placed(result, name) == times_placed(curves, dot_named(names, name))
+  }
+
   claim matching.curves_match(
     curves,
     result,
@@ -33,6 +43,13 @@ pub fn rename(curves: Curves<Int>, names: [Int]) -> Curves<Int> {
     path_keeps_count(named.strays, curves.strays, names, name)
   }
 
+  prove every name: Int {
+    merging.count_among(named.merged, name)
+      == merging.count_among(curves.merged, dot_named(names, name))
+  } by {
+    merges_keep_count(named.merged, curves.merged, names, name)
+  }
+
   named
 }
 
@@ -43,6 +60,10 @@ spec fn is_renamed(named: [Int], path: [Int], names: [Int]) -> Bool {
 
 spec fn are_renamed(named: [List<Int>], paths: [List<Int>], names: [Int]) -> Bool {
   named.size == paths.size and every i in 0..paths.size { is_renamed(named[i], paths[i], names) }
+}
+
+spec fn are_merges_renamed(named: [Merged<Int>], merged: [Merged<Int>], names: [Int]) -> Bool {
+  matching.merges_match(merged, named, (dot, name) => 0 <= dot < names.size and name == names[dot])
 }
 
 // Returns the dot that has this name, or -1.
@@ -67,6 +88,16 @@ proof fn paths_keep_count(named: [List<Int>], paths: [List<Int>], names: [Int], 
     last = paths.size - 1
     paths_keep_count(named[..last], paths[..last], names, name)
     path_keeps_count(named[last], paths[last], names, name)
+  }
+}
+
+proof fn merges_keep_count(named: [Merged<Int>], merged: [Merged<Int>], names: [Int], name: Int) {
+  require names.all_distinct(each => each), are_merges_renamed(named, merged, names)
+
+  claim merging.count_among(named, name) == merging.count_among(merged, dot_named(names, name))
+
+  if merged.size > 0 {
+    merges_keep_count(named[..merged.size - 1], merged[..merged.size - 1], names, name)
   }
 }
 
@@ -175,6 +206,33 @@ pub proof fn no_crossing_is_made(
       positions[second.from],
       positions[second.to],
     )
+  }
+}
+
+pub proof fn thinning_is_kept(
+  named: Curves<Int>,
+  positions: [Point],
+  curves: Curves<Int>,
+  dots: [Point],
+  names: [Int],
+  limits: Limits,
+) {
+  require are_names(names, dots, positions), names.all_distinct(each => each)
+  require geometry.are_finite(positions), is_thinned(curves, dots, limits)
+  require are_merges_renamed(named.merged, curves.merged, names), times_placed(curves, -1) == 0
+  require every name: Int {
+    times_placed(named, name) == times_placed(curves, dot_named(names, name))
+  }
+
+  claim is_thinned(named, positions, limits)
+
+  spec reach = Reach { distance: limits.merge_distance }
+  prove every a in 0..dots.size {
+    every b in 0..dots.size {
+      reach.spans_between(dots, a, b) == reach.spans_between(positions, names[a], names[b])
+    }
+  } by {
+    canonical_keeps_closeness(reach, positions[names[a]], positions[names[b]])
   }
 }
 
