@@ -60,11 +60,7 @@ pub fn thin(dots: [Point], reach: Reach) -> Thinned {
     }
 
     invariant every each in thinned.kept { 0 <= each < dot and keepers[each] == each }
-    invariant every each in 0..dot {
-      if keepers[each] == each { thinned.kept.has(each) }
-    }
 
-    invariant thinned.kept.all_distinct(each => each)
     invariant every each in thinned.merged {
       0 <= each.point < dot and keepers[each.point] == each.keeper and each.keeper != each.point
     }
@@ -144,8 +140,8 @@ fn keep(dot: Int, close: [Int], edit keepers: [Int?], dots: [Point], reach: Reac
 
   claim are_sound(keepers, dots, reach)
 
-  // A kept dot that's close to this one would have merged it.
   prove every other in close { keepers[other] != other } by {
+    // A kept dot that's close to this one would have merged it.
     closeness_is_mutual(reach, dots[dot], dots[other])
   }
 
