@@ -31,6 +31,42 @@ strays: 9,9
 
 demo/main.stet draws a larger scatter and its curves: `stet build demo/main.stet -o tmp/demo && tmp/demo > tmp/demo.svg`.
 
+## Thick outlines
+An outline that's several points thick, or was scanned twice, comes back in pieces unless you give a `merge_distance`. Points that lie within it of each other are then thinned out before any are linked.
+
+```stet
+import local/dots
+
+fn main() {
+  // A ring that's two pixels thick.
+  square = List.filled_by(83 * 83, i => dots.Point { x: F64(i / 83 - 41), y: F64(i % 83 - 41) })
+  pixels = square.filter(pixel => 39.0 <= pixel.x.hypot(pixel.y) <= 41.0)
+
+  curves = dots.join(pixels, pixel => pixel, dots.Limits { max_gap: 8.0, merge_distance: 3.0 })
+
+  Console.print("{pixels.size} pixels, {curves.chains.size} chains, {curves.strays.size} strays")
+  for ring in curves.loops { Console.print("a loop of {ring.size}") }
+  Console.print("{curves.merged.size} merged, such as:")
+  for each in curves.merged[..2] {
+    Console.print("{each.point.x},{each.point.y} into {each.keeper.x},{each.keeper.y}")
+  }
+}
+```
+```text
+496 pixels, 0 chains, 0 strays
+a loop of 64
+432 merged, such as:
+-41,0 into -40,-2
+-40,-9 into -39,-9
+```
+
+The points with the most others within the merge distance are taken first, since those lie along the middle. Each is kept unless it's that close to one that's already kept. The curves are just those that the kept points would give alone, and no point is moved.
+
+Start with a merge distance of 1.5 to 2 times the outline's thickness, or the distance between two scans of it. Keep it below the distance between strands, and well below the radius of the tightest bend.
+- **Kept points are farther apart, so they need a wider gap limit.** They can be twice the merge distance apart, plus the spacing of the samples. Three times the merge distance is a good start, or your usual limit if that's more. With a gap limit at or under the merge distance, nothing is linked.
+- **Strands that are close become one** where they come within the merge distance of each other, and no junction need mark that.
+- **Ends and corners can be cut short** by up to the merge distance, since their points may be merged. A stroke that is shorter than that becomes one point.
+
 ## The calls
 `join(points, position, limits)` returns your own points. `join_indexes(positions, limits)` returns their indexes, which suits points that are large or can't be copied. Both fail with `InvalidInput` if a coordinate isn't finite or a limit is out of range.
 
@@ -38,6 +74,7 @@ demo/main.stet draws a larger scatter and its curves: `stet build demo/main.stet
 |-|-|
 | `max_gap` | The longest that a link may be, from 0 to infinity. Two or three times the usual spacing of the samples is a good start. |
 | `max_turn_degrees` | How far a curve may bend at one point, from 0 to 180. It's 60 by default. Use a little over 90 for square corners, since noise or rounding can put one just past 90, and less to keep close strands apart. |
+| `merge_distance` | Points that are at most this far apart are thinned out first. It has to be finite, and 0 or more. It's 0 by default, which merges nothing. |
 
 | `Curves` | |
 |-|-|
@@ -45,7 +82,8 @@ demo/main.stet draws a larger scatter and its curves: `stet build demo/main.stet
 | `loops` | Closed curves of three or more points, each from its point with the smallest x (or else y), counterclockwise if y points up. The first point isn't repeated. |
 | `strays` | Points with no link. |
 | `junctions` | Points where a link was proposed and refused. Each lists its `rivals`, with the `conflict`: `:branch` (it has two links already), `:sharp_turn` or `:crossing`. |
-| `duplicates` | Points that were set aside because an earlier one, their `original`, has exactly the same position. |
+| `duplicates` | Points that were set aside because an earlier one, their `original`, has exactly the same position. The original may itself be merged. |
+| `merged` | Points that were thinned out, in order of x and then y. Each has its `keeper`, the nearest point that's on a curve or is a stray. |
 
 ## How it works
 1. Each point proposes a link to its nearest neighbor, and to the nearest on the opposite side. If one of those leads to a dead end, it also proposes a straighter way past, unless the curve could get there through the dead end.
@@ -61,26 +99,31 @@ With such a gap limit, some inputs take time that grows with the square of their
 - Many long, slanting links that run side by side.
 - Many points that each tie with a whole cluster, because it's too small for their distances to tell its points apart. This one takes that much memory too.
 
+Merging usually saves time. A million points along outlines, each close to ten others, take about a third as long as they do unmerged, or less, and so does a blob that's all within the merge distance. The slowest input is a dense blob that's a few merge distances wide, whose time grows with its size to the power of 1.5: 2 seconds for 160,000 points, and 30 for a million.
+
 ## What's proved
 These are proved of `join_indexes`, for every call that returns.
 - It fails just when a coordinate or a limit is invalid.
-- Every distinct position is in exactly one chain, one loop or the strays, and only once, so no point has more than two links. Every other point is listed as a duplicate of the first one at its position.
+- Every distinct position is in exactly one chain, one loop, the strays or the merged list, and only once, so no point has more than two links. Every other point is listed as a duplicate of the first one at its position.
+- Every merged point is within the merge distance of its keeper, which is on a curve or is a stray. No two kept points are that close. At a merge distance of 0, nothing is merged.
 - No two links cross or touch, apart from sharing an end. That covers the link that closes a loop, and the search that spares it from trying every pair.
 - No turn is over the limit by more than a billionth of a degree, even where a loop closes.
 - No link is over the gap limit. This one is checked on every call, as each link is made, and the proof carries it through to the result.
-- After a shuffle, the chains, loops, strays and junctions have the same positions in the same order, and the rivals have the same conflicts.
+- After a shuffle, the chains, loops, strays and junctions have the same positions in the same order, the rivals have the same conflicts, and the same positions are merged into the same keepers.
 
 `join` is proved to fail as `join_indexes` does, and otherwise to give its answer with each index swapped for its point, so all of those hold for it too. `Curves.map` is proved to convert each point and change nothing else.
 
 Where the proofs stop:
-- They go by the package's own formulas for a length, an angle and whether two given links cross. Lengths and angles are in F64, and crossings use exact arithmetic. Those formulas are only tested.
+- They go by the package's own formulas for a length, an angle, whether two given points are close and whether two given links cross. Lengths and angles are in F64, and crossings use exact arithmetic. Those formulas are only tested.
 - `join` and `Curves.map` are proved for whole numbers and for a sample record (proved.stet), with any function that has no side effects. They treat every type alike.
 - They don't say that any link is made. A result with only strays would pass them.
+- They don't say which of two close points is kept, or that a keeper is the nearest.
 
 ## What's only tested
 The drawn tests use whole numbers, and also coordinates that round, such as tenths, with near ties and points that are almost in line.
 - The formulas above. The tests check every link and every pair of links with arithmetic of their own, which is exact for crossings, and lets a length round in its last digits.
 - The right links are chosen, and each refused one is marked at the right ends for the right reason. The tests recover known shapes, expect the same links when a scatter is turned or mirrored, and compare the package with a plain version that tries every pair.
+- The right points are kept, each keeper is the nearest, and the curves are those that the kept points give alone. The tests compare the package with a plain version that tries every pair.
 - Each list in the result is in order, each curve starts and runs as described above, and a shuffle leaves the positions of the duplicates the same.
 - Which `InvalidInput` a call fails with, and that `position` is called once for each point.
 - No call panics or runs forever.
