@@ -1,7 +1,7 @@
 # Notes
 
 ## Open questions about the spec
-None.
+1. Should two pinned points that are close to each other both be kept? The ticket for pins says that a pinned point is kept, but rule 8 says that no two kept points are close, and the ticket neither names that rule nor has such a case. For now rule 8 wins, so one of the two is merged, and is listed as merged. A stroke that's no longer than the merge distance thus becomes one point, even with both ends pinned. To keep both, rule 8 would have to end "unless both are pinned".
 
 ## Rules that must always hold
 1. None of my points is lost or used twice. Each distinct one is in exactly one chain, one loop, the strays or the merged list.
@@ -9,19 +9,22 @@ None.
 3. No two links cross or touch. They may share an end and nothing else.
 4. No link is longer than my gap limit, as lengths are measured below.
 5. No curve turns more sharply than my turn limit, give or take a billionth of a degree.
-6. Shuffling my points changes neither the curves nor which positions are merged into which.
+6. Shuffling my points or my pins changes neither the curves nor which positions are merged into which.
 7. Every merged point is within the merge distance of its keeper, which is on a curve or is a stray.
 8. No two kept points are within the merge distance of each other.
+9. With a merge distance of 0, pins change no answer.
 
 ## Other rules
 - Two points are distinct if their coordinates differ, by however little. Of the points at one position, the first one given stands for them all, even if it's merged, and the others are listed as its duplicates. So a shuffle can change which of them is on the curve, but not where the curve runs.
 - Lengths are worked out in F64, with no tolerance, for the gap limit and the merge distance alike. So points at x = 0.7 and 0.8 are neither linked nor merged at 0.1, since they're 0.10000000000000009 apart. And a true length may be over the limit in its last digit, or by more if the limit is under 1e-307.
 - The merge distance is 0 by default, which merges nothing. One that's negative, infinite or not a number is refused, after the gap and turn limits are checked and before the coordinates are. One that's at or over the gap limit is allowed, though nothing can then be linked.
-- Two points are close if they're at most the merge distance apart. A point's crowd is how many others are close to it, counted once, after duplicates are set aside and before any are merged.
-- Points are taken from the largest crowd down, and then by the smaller x and the smaller y. Each is kept, unless it's close to one that's already kept.
-- A merged point's keeper is the nearest of all the kept points, whenever that one was kept. A tie goes to the smaller x, and then the smaller y.
+- Two points are close if they're at most the merge distance apart. A point's crowd is how many others are close to it, counted once, after duplicates are set aside and before any are merged. Pinned points count like any others.
+- A point is pinned if it's at exactly the position of a pin. There are no pins by default. A pin that matches no point is ignored, even if it isn't finite, and giving one twice is the same as giving it once. No pin makes a call fail.
+- The pinned points are taken first, and then the others. Each group goes from the largest crowd down, and then by the smaller x and the smaller y. Each point is kept, unless it's close to one that's already kept. So a pinned point is kept whatever its crowd, unless it's close to another pinned one that's kept (question 1).
+- A pin affects only the merging. It adds no point and forces no link, so a pinned point may be a stray.
+- A merged point's keeper is the nearest of all the kept points, whenever that one was kept. A tie goes to the smaller x, and then the smaller y. Being pinned wins no tie.
 - The chains, loops, strays and junctions are those that the kept points would give alone. No point is moved.
-- It needn't be fast with a gap limit far above the spacing, on the inputs that README.md lists. A dense blob mustn't stall the merging, and merging a million points along outlines takes no longer than joining them unmerged.
+- It needn't be fast with a gap limit far above the spacing, on the inputs that README.md lists. A dense blob mustn't stall the merging, and merging a million points along outlines takes no longer than joining them unmerged. A million points with 10,000 pins take about as long as with none.
 - A link that had no rival isn't doubtful. So two close strands whose samples alternate can come back as one zigzag, and at a turn limit of 180 a nearly straight stroke can close into a thin loop, both with no junction.
 - Points that tie for nearest are all proposed, so a tie shows up as a junction if they can't all be linked.
 - Of two links that score the same, the shorter wins, and then the one whose ends have the smaller x and y. So turning or mirroring an input may change its curves, but only where distances or turns tie.
