@@ -14,6 +14,7 @@ import ./src/linking
 import ./src/links
 import ./src/matching
 import ./src/merging
+import ./src/pinning
 import ./src/reach { Reach }
 import ./src/renaming
 import ./src/tracing { Step }
@@ -65,26 +66,34 @@ InvalidInput is Shown {
 }
 
 // Joins points of any type into curves. `position` is called once for each point.
-pub fn join<T: Copy>(points: [T], position: fn(T) -> Point, limits: Limits) -> Curves<T>
-    fails InvalidInput {
+//
+// A point that's at exactly the position of one of the `pins` isn't merged, unless it's within the
+// merge distance of another such point that's kept. A pin that matches no point is ignored.
+pub fn join<T: Copy>(
+  points: [T],
+  position: fn(T) -> Point,
+  limits: Limits,
+  pins: [Point] = [],
+) -> Curves<T> fails InvalidInput {
   claim succeeds == are_valid(points.map(position), limits)
 
   // It gives the answer of `join_indexes`, with each index swapped for its point. So all that's
   // claimed of that holds here.
   claim if succeeds {
-    join_indexes(points.map(position), limits) returns by_index
+    join_indexes(points.map(position), limits, pins) returns by_index
       and is_looked_up(by_index, result, points)
   }
 
   claim if fails problem {
-    join_indexes(points.map(position), limits) fails same and same == problem
+    join_indexes(points.map(position), limits, pins) fails same and same == problem
   }
 
-  join_indexes(points.map(position), limits).map(index => points[index])
+  join_indexes(points.map(position), limits, pins).map(index => points[index])
 }
 
 // Like `join`, but names each point by its index in `positions`.
-pub fn join_indexes(positions: [Point], limits: Limits) -> Curves<Int> fails InvalidInput {
+pub fn join_indexes(positions: [Point], limits: Limits, pins: [Point] = []) -> Curves<Int>
+    fails InvalidInput {
   claim succeeds == are_valid(positions, limits)
 
   // Each point is placed once, or else is merged or set aside once.
@@ -117,10 +126,16 @@ pub fn join_indexes(positions: [Point], limits: Limits) -> Curves<Int> fails Inv
     }
   }
 
-  // The curves depend only on the distinct positions, which is why a shuffle can't change them.
+  // The curves depend only on the distinct positions and on which of those are pinned, which is why
+  // a shuffle can't change them.
   spec sorted = distinct.find(positions).dots
   claim if succeeds {
-    are_at_same_places(merge_and_connect(sorted, limits), sorted, result, positions)
+    are_at_same_places(
+      merge_and_connect(sorted, pinning.mark(sorted, pins), limits),
+      sorted,
+      result,
+      positions,
+    )
   }
 
   if not limits.max_gap >= 0.0 { fail :gap_limit }
@@ -129,7 +144,7 @@ pub fn join_indexes(positions: [Point], limits: Limits) -> Curves<Int> fails Inv
   if positions.find_where(point => not point.is_finite()) is some(index) { fail :not_finite(index) }
 
   found = distinct.find(positions)
-  by_dot = merge_and_connect(found.dots, limits)
+  by_dot = merge_and_connect(found.dots, pinning.mark(found.dots, pins), limits)
   named = renaming.rename(by_dot, found.firsts)
   proof renaming.limits_are_kept(named, positions, by_dot, found.dots, found.firsts, limits)
   proof renaming.no_crossing_is_made(named, positions, by_dot, found.dots, found.firsts)
@@ -140,8 +155,8 @@ pub fn join_indexes(positions: [Point], limits: Limits) -> Curves<Int> fails Inv
 
 // Merges those of `dots` that lie close together, and connects the rest. The dots are distinct and
 // in order, and the result names them by their indexes in that list.
-fn merge_and_connect(dots: [Point], limits: Limits) -> Curves<Int> {
-  proved require geometry.are_finite(dots), distinct.is_rising(dots)
+fn merge_and_connect(dots: [Point], is_pinned: [Bool], limits: Limits) -> Curves<Int> {
+  proved require geometry.are_finite(dots), distinct.is_rising(dots), is_pinned.size == dots.size
   proved require every dot in dots { identical(dot.canonical(), dot) }
 
   claim every dot: Int { times_listed(result, dot) == Int(0 <= dot < dots.size) }
@@ -149,7 +164,7 @@ fn merge_and_connect(dots: [Point], limits: Limits) -> Curves<Int> {
   claim is_thinned(result, dots, limits)
   claim if limits.merge_distance == 0.0 { result.merged.is_empty() }
 
-  thinned = merging.thin(dots, Reach { distance: limits.merge_distance })
+  thinned = merging.thin(dots, is_pinned, Reach { distance: limits.merge_distance })
   kept = thinned.kept.map(dot => dots[dot])
   by_kept = connect(kept, limits)
   named = renaming.rename(by_kept, thinned.kept)

@@ -21,8 +21,8 @@ pub spec fn count_among(merged: [Merged<Int>], dot: Int) -> Int {
 pub data Thinned { kept: List<Int> = [], merged: List<Merged<Int>> = [] }
 
 // The dots have to be distinct and in order of position, which is the order that breaks ties.
-pub fn thin(dots: [Point], reach: Reach) -> Thinned {
-  proved require geometry.are_finite(dots), distinct.is_rising(dots)
+pub fn thin(dots: [Point], is_pinned: [Bool], reach: Reach) -> Thinned {
+  proved require geometry.are_finite(dots), distinct.is_rising(dots), is_pinned.size == dots.size
 
   claim every dot: Int {
     result.kept.count_of(dot) + count_among(result.merged, dot) == Int(0 <= dot < dots.size)
@@ -52,7 +52,7 @@ pub fn thin(dots: [Point], reach: Reach) -> Thinned {
     return Thinned { kept: List.filled_by(dots.size, dot => dot) }
   }
 
-  keepers = find_keepers(dots, reach)
+  keepers = find_keepers(dots, is_pinned, reach)
   var thinned = Thinned {}
   for dot, found in keepers {
     invariant every each: Int {
@@ -94,8 +94,8 @@ spec fn are_sound(keepers: [Int?], dots: [Point], reach: Reach) -> Bool {
 }
 
 // Returns the nearest kept dot to each dot. One that's kept is its own keeper.
-fn find_keepers(dots: [Point], reach: Reach) -> List<Int?> {
-  proved require geometry.are_finite(dots)
+fn find_keepers(dots: [Point], is_pinned: [Bool], reach: Reach) -> List<Int?> {
+  proved require geometry.are_finite(dots), is_pinned.size == dots.size
 
   claim are_sound(result, dots, reach)
 
@@ -118,6 +118,16 @@ fn find_keepers(dots: [Point], reach: Reach) -> List<Int?> {
 
   // Only kept dots search. They're far apart, so few of them find any one dot, even in a blob.
   var keepers = List<Int?>.filled(dots.size, none)
+
+  // The pinned dots go first, so that only another pinned one can merge them.
+  for dot in order {
+    invariant are_sound(keepers, dots, reach)
+
+    if is_pinned[dot] and keepers[dot] is none {
+      keep(dot, tree.close_to(dots[dot], reach), edit keepers, dots, reach)
+    }
+  }
+
   for dot in order {
     invariant are_sound(keepers, dots, reach)
 
