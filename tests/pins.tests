@@ -104,3 +104,14 @@ test "a caller from before there were pins can still store the function" {
   joiner = Joiner { join: dots.join_indexes }
   expect joiner.join(stroke_to(1), Limits { max_gap: 1.0 }) == Curves { chains: [[0, 1]] }
 }
+
+test "of any pins, only those at a point matter, and only to the merging" (
+  xs: List<u8>,
+  others: List<Point>,
+) {
+  points = xs.map(x => at(F64(x % 16), F64(x / 16)))
+  pins = others + points[..points.size / 2]
+  expect join(points, 0.0, 3.0, pins) == join(points, 0.0, 3.0, [])
+  expect join(points, 2.0, 6.0, pins)
+    == join(points, 2.0, 6.0, points.filter(each => pins.has(each)))
+}

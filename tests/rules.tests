@@ -109,12 +109,13 @@ fn expect_rules(pixels: [Pixel], seed: u32, scale: F64 = 1.0) {
 }
 
 // The kept points have to give the same curves alone, so the rules for links are checked on those.
-fn expect_merging_rules(pixels: [Pixel], seed: u32) {
+fn expect_merging_rules(pixels: [Pixel], seed: u32, pinned: [Pixel] = []) {
   var rng = random.new(seed)
   (gap, turn) = (gaps[rng.below(gaps.size)], turns[rng.below(turns.size)])
   distance = rng.between(1, 5)
   limits = Limits { max_gap: F64(gap), max_turn_degrees: F64(turn), merge_distance: F64(distance) }
-  curves = dots.join(pixels, pixel => pixel.point(), limits)
+  var pins = pinned.map(pixel => pixel.point())
+  curves = dots.join(pixels, pixel => pixel.point(), limits, pins)
 
   kept = curves.chains.flatten() + curves.loops.flatten() + curves.strays
   listed = kept + curves.merged.map(each => each.point)
@@ -130,12 +131,20 @@ fn expect_merging_rules(pixels: [Pixel], seed: u32) {
     expect kept[..i].all(b => plain.squared_distance(a, b) > distance * distance)
   }
 
+  // Each pinned point is kept, or is close to another pinned one that is.
+  for pin in pinned.filter(each => pixels.has(each)) {
+    expect kept.any(
+      each => pinned.has(each) and plain.squared_distance(each, pin) <= distance * distance
+    )
+  }
+
   expect Curves { ..curves, duplicates: [], merged: [] } == join(kept, gap, turn)
   expect_rules(kept, seed)
 
   var shuffled = copy pixels
   rng.shuffle(edit shuffled)
-  expect dots.join(shuffled, pixel => pixel.point(), limits) == curves
+  rng.shuffle(edit pins)
+  expect dots.join(shuffled, pixel => pixel.point(), limits, pins) == curves
 }
 
 fn scatter(seed: u32, count: Size) -> List<Pixel> {
@@ -156,6 +165,20 @@ test "the rules hold on a small grid that's merged" (cells: List<Cell>, seed: u3
 
 test "the rules hold on larger scatters that are merged" (seed: u32) {
   expect_merging_rules(scatter(seed, 150), seed)
+}
+
+test "the rules hold on a small grid that's pinned" (
+  cells: List<Cell>,
+  pins: List<Cell>,
+  seed: u32,
+) {
+  expect_merging_rules(cells.map(cell => cell.pixel()), seed, pins.map(cell => cell.pixel()))
+}
+
+test "the rules hold on larger scatters that are pinned" (seed: u32) {
+  // Some of the pins are at no point.
+  pixels = scatter(seed, 160)
+  expect_merging_rules(pixels[..150], seed, pixels[150 - Int(seed % 30)..])
 }
 
 test "the rules hold for huge and tiny coordinates" (seed: u32) {

@@ -10,7 +10,7 @@ data Plain { kept: List<Point>, merged: List<Merged<Point>> }
 
 fn place(point: Point) -> (F64, F64) { (point.x, point.y) }
 
-fn thin_plainly(points: [Point], distance: F64) -> Plain {
+fn thin_plainly(points: [Point], distance: F64, pins: [Point]) -> Plain {
   var distinct = points.sorted_by(place)
   distinct.dedup()
   ranked = distinct.sorted_by(point => {
@@ -19,7 +19,7 @@ fn thin_plainly(points: [Point], distance: F64) -> Plain {
   })
 
   var kept = List<Point>()
-  for point in ranked {
+  for point in ranked.filter(each => pins.has(each)) + ranked.filter(each => not pins.has(each)) {
     if kept.all(other => geometry.distance(point, other) > distance) { kept.push(point) }
   }
 
@@ -31,12 +31,25 @@ fn thin_plainly(points: [Point], distance: F64) -> Plain {
   Plain { kept: kept.sorted_by(place), merged }
 }
 
-// The curves have to be those that the plain version's kept points give alone.
+// Tries no pins, and then pins at some or all of the points, along with some that just miss one.
 fn expect_agreement(points: [Point], distance: F64) {
-  thinned = thin_plainly(points, distance)
+  expect_agreement_with(points, distance, [])
+
+  step = 1 + points.size % 7
+  pins = points.chunks(step).list().flat_map(chunk => {
+    last = chunk[chunk.size - 1]
+    [chunk[0], Point { x: last.x, y: last.y.nextafter(F64.infinity()) }]
+  })
+
+  expect_agreement_with(points, distance, pins)
+}
+
+// The curves have to be those that the plain version's kept points give alone.
+fn expect_agreement_with(points: [Point], distance: F64, pins: [Point]) {
+  thinned = thin_plainly(points, distance, pins)
   limits = Limits { max_gap: 2.5 * distance }
   alone = dots.join(thinned.kept, point => point, limits)
-  curves = dots.join(points, point => point, Limits { ..limits, merge_distance: distance })
+  curves = dots.join(points, point => point, Limits { ..limits, merge_distance: distance }, pins)
   expect Curves { ..curves, duplicates: [] } == Curves { ..alone, merged: thinned.merged }
 }
 
