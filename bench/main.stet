@@ -11,12 +11,18 @@ fn polar(radius: F64, angle: F64) -> Point {
   Point { x: radius * angle.cos(), y: radius * angle.sin() }
 }
 
-fn run(name: Str, take points: List<Point>, limits: Limits, is_right: fn(Curves<Int>) -> Bool) {
+fn run(
+  name: Str,
+  take points: List<Point>,
+  limits: Limits,
+  pins: [Point] = [],
+  is_right: fn(Curves<Int>) -> Bool,
+) {
   var rng = random.new(1)
   rng.shuffle(edit points)
 
   start = Clock.monotonic()
-  curves = dots.join_indexes(points, limits)
+  curves = dots.join_indexes(points, limits, pins)
   Console.print("{name}: {(Clock.monotonic() - start).ms()} ms")
 
   placed = curves.chains.sum(chain => chain.size)
@@ -88,8 +94,17 @@ fn run_merging(side: Int, circle: [Point], lattice: [Point], noise: [Point]) {
     curves.loops.is_empty() and curves.chains.size + curves.strays.size == side
   })
 
+  run("doubled strokes, pinned", strokes, merging(2.5), pins_among(strokes), curves => {
+    curves.loops.is_empty() and curves.chains.size + curves.strays.size == side
+  })
+
   run("noise, barely merged", noise, Limits { max_gap: 2.0, merge_distance: 0.01 }, _ => true)
   run("a blob, merged whole", lattice, merging(1.5 * F64(side)), curves => {
+    curves.strays.size == 1 and curves.merged.size == lattice.size - 1
+  })
+
+  // Every pin is close to every point.
+  run("a blob, pinned", lattice, merging(1.5 * F64(side)), pins_among(lattice), curves => {
     curves.strays.size == 1 and curves.merged.size == lattice.size - 1
   })
 
@@ -106,6 +121,11 @@ fn run_merging(side: Int, circle: [Point], lattice: [Point], noise: [Point]) {
     merging(1.0),
     curves => { not curves.merged.is_empty() },
   )
+}
+
+// Pins one point in each hundred.
+fn pins_among(points: [Point]) -> List<Point> {
+  List.filled_by(points.size.ceil_div(100), i => points[100 * i])
 }
 
 fn merging(merge_distance: F64) -> Limits {
