@@ -109,6 +109,9 @@ pub fn join_indexes(positions: [Point], limits: Limits, pins: [Point] = []) -> C
   claim if succeeds { is_thinned(result, positions, limits) }
   claim if succeeds and limits.merge_distance == 0.0 { result.merged.is_empty() }
 
+  spec is_at_pin = positions.map(point => pins.has(point))
+  claim if succeeds { keeps_pinned(result, positions, is_at_pin, limits) }
+
   // No position is listed twice, and a point is only set aside for an earlier one that's listed.
   claim if succeeds {
     every j in 0..positions.size {
@@ -144,13 +147,28 @@ pub fn join_indexes(positions: [Point], limits: Limits, pins: [Point] = []) -> C
   if positions.find_where(point => not point.is_finite()) is some(index) { fail :not_finite(index) }
 
   found = distinct.find(positions)
-  by_dot = merge_and_connect(found.dots, pinning.mark(found.dots, pins), limits)
+  is_pinned = pinning.mark(found.dots, pins)
+  by_dot = merge_and_connect(found.dots, is_pinned, limits)
   named = renaming.rename(by_dot, found.firsts)
+  prove every index: Int { times_listed(named, index) == 0 or found.firsts.has(index) }
   proof renaming.limits_are_kept(named, positions, by_dot, found.dots, found.firsts, limits)
   proof renaming.no_crossing_is_made(named, positions, by_dot, found.dots, found.firsts)
   prove are_at_same_places(by_dot, found.dots, named, positions)
   proof renaming.thinning_is_kept(named, positions, by_dot, found.dots, found.firsts, limits)
+  proof renaming.pinned_are_kept(
+    named, positions, is_at_pin, by_dot, found.dots, is_pinned, found.firsts, limits,
+  )
   Curves { ..named, duplicates: found.duplicates }
+}
+
+// Pins affect only the merging, so they change no answer at a merge distance of 0.
+pub proof fn pins_need_a_merge_distance(positions: [Point], limits: Limits, pins: [Point]) {
+  require limits.merge_distance == 0.0
+
+  claim if join_indexes(positions, limits, pins) returns pinned
+      and join_indexes(positions, limits) returns unpinned {
+    identical(pinned, unpinned)
+  }
 }
 
 // Merges those of `dots` that lie close together, and connects the rest. The dots are distinct and
@@ -161,7 +179,7 @@ fn merge_and_connect(dots: [Point], is_pinned: [Bool], limits: Limits) -> Curves
 
   claim every dot: Int { times_listed(result, dot) == Int(0 <= dot < dots.size) }
   claim keeps_limits(result, dots, limits) and has_no_crossing(result, dots)
-  claim is_thinned(result, dots, limits)
+  claim is_thinned(result, dots, limits) and keeps_pinned(result, dots, is_pinned, limits)
   claim if limits.merge_distance == 0.0 { result.merged.is_empty() }
 
   thinned = merging.thin(dots, is_pinned, Reach { distance: limits.merge_distance })
@@ -241,6 +259,26 @@ pub spec fn is_thinned(curves: Curves<Int>, positions: [Point], limits: Limits) 
         }
       }
     }
+}
+
+// Whether the only pinned points that are merged are close to another pinned one, which is on a
+// curve or is a stray.
+pub spec fn keeps_pinned(
+  curves: Curves<Int>,
+  positions: [Point],
+  is_pinned: [Bool],
+  limits: Limits,
+) -> Bool {
+  reach = Reach { distance: limits.merge_distance }
+  is_pinned.size == positions.size and every each in curves.merged {
+    if 0 <= each.point < positions.size and is_pinned[each.point] {
+      any other in 0..positions.size {
+        is_pinned[other]
+          and times_placed(curves, other) == 1
+          and reach.spans_between(positions, other, each.point)
+      }
+    }
+  }
 }
 
 // How often a point appears in the chains, the loops and the strays together.

@@ -10,8 +10,9 @@ pub fn join_samples(
   samples: [Sample],
   position: fn(Sample) -> Point,
   limits: Limits,
+  pins: [Point],
 ) -> Curves<Sample> fails InvalidInput {
-  dots.join(samples, position, limits)
+  dots.join(samples, position, limits, pins)
 }
 
 pub fn map_samples(curves: Curves<Sample>, convert: fn(Sample) -> Point) -> Curves<Point> {
@@ -23,13 +24,15 @@ pub proof fn shuffle_samples(
   shuffled: [Sample],
   position: fn(Sample) -> Point,
   limits: Limits,
+  pins: [Point],
+  shuffled_pins: [Point],
 ) {
-  require is_permutation(given, shuffled)
+  require is_permutation(given, shuffled), is_permutation(pins, shuffled_pins)
 
-  claim if dots.join(given, position, limits) returns first
-      and dots.join(shuffled, position, limits) returns second {
+  claim if dots.join(given, position, limits, pins) returns first
+      and dots.join(shuffled, position, limits, shuffled_pins) returns second {
     matching.curves_match(first, second, (a, b) => position(a) == position(b))
   }
 
-  dots.shuffling_keeps_curves(given, shuffled, position, limits)
+  dots.shuffling_keeps_pinned_curves(given, shuffled, position, limits, pins, shuffled_pins)
 }

@@ -30,6 +30,10 @@ pub fn find(positions: [Point]) -> Distinct {
     }
   }
 
+  claim every a in result.firsts {
+    every b in result.firsts { a == b or positions[a] != positions[b] }
+  }
+
   claim every each in result.duplicates {
     0 <= each.original < each.point < positions.size
       and positions[each.point] == positions[each.original]

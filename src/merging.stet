@@ -38,7 +38,17 @@ pub fn thin(dots: [Point], is_pinned: [Bool], reach: Reach) -> Thinned {
     every b in result.kept { a == b or not reach.spans_between(dots, a, b) }
   }
 
-  claim if reach.distance == 0.0 { result.merged.is_empty() }
+  claim every each in result.merged {
+    if is_pinned[each.point] {
+      any kept in result.kept {
+        is_pinned[kept] and reach.spans_between(dots, kept, each.point)
+      }
+    }
+  }
+
+  claim if reach.distance == 0.0 {
+    result.merged.is_empty() and result.kept == range_list(0, dots.size)
+  }
 
   if reach.distance == 0.0 {
     prove every a in 0..dots.size {
@@ -73,6 +83,12 @@ pub fn thin(dots: [Point], is_pinned: [Bool], reach: Reach) -> Thinned {
     }
   }
 
+  prove every dot in 0..dots.size {
+    if keepers[dot] == dot { thinned.kept.has(dot) }
+  } by {
+    prove count_among(thinned.merged, dot) == 0
+  }
+
   thinned
 }
 
@@ -98,6 +114,13 @@ fn find_keepers(dots: [Point], is_pinned: [Bool], reach: Reach) -> List<Int?> {
   proved require geometry.are_finite(dots), is_pinned.size == dots.size
 
   claim are_sound(result, dots, reach)
+  claim every dot in 0..dots.size {
+    if is_pinned[dot] and result[dot] != dot {
+      any kept in 0..dots.size {
+        result[kept] == kept and is_pinned[kept] and reach.spans_between(dots, kept, dot)
+      }
+    }
+  }
 
   entries =
     List.filled_by(dots.size, id => Entry { id, bounds: Bounds { low: dots[id], high: dots[id] } })
@@ -120,16 +143,31 @@ fn find_keepers(dots: [Point], is_pinned: [Bool], reach: Reach) -> List<Int?> {
   var keepers = List<Int?>.filled(dots.size, none)
 
   // The pinned dots go first, so that only another pinned one can merge them.
-  for dot in order {
+  for done, dot in order {
     invariant are_sound(keepers, dots, reach)
+    invariant every each in 0..dots.size {
+      if keepers[each] == each { is_pinned[each] }
+    }
+
+    invariant every each in order[..done] {
+      if is_pinned[each] { keepers[each] is not none }
+    }
 
     if is_pinned[dot] and keepers[dot] is none {
       keep(dot, tree.close_to(dots[dot], reach), edit keepers, dots, reach)
     }
   }
 
+  spec by_pins = keepers
+  prove every dot in 0..dots.size {
+    if is_pinned[dot] { by_pins[dot] is not none }
+  }
+
   for dot in order {
     invariant are_sound(keepers, dots, reach)
+    invariant every each in 0..dots.size {
+      if by_pins[each] == each { keepers[each] == each }
+    }
 
     if keepers[dot] is none {
       keep(dot, tree.close_to(dots[dot], reach), edit keepers, dots, reach)
@@ -149,6 +187,13 @@ fn keep(dot: Int, close: [Int], edit keepers: [Int?], dots: [Point], reach: Reac
   }
 
   claim are_sound(keepers, dots, reach)
+  claim every each in 0..dots.size {
+    (keepers[each] == each) == (each == dot or (old keepers)[each] == each)
+  }
+
+  claim every each in 0..dots.size {
+    if (old keepers)[each] is not none { keepers[each] is not none }
+  }
 
   prove every other in close { keepers[other] != other } by {
     // A kept dot that's close to this one would have merged it.

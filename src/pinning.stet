@@ -12,10 +12,18 @@ pub fn mark(dots: [Point], pins: [Point]) -> List<Bool> {
   claim every dot in 0..dots.size { result[dot] == pins.has(dots[dot]) }
 
   var is_pinned = List.filled(dots.size, false)
-  for pin in pins {
+  for done, pin in pins {
+    invariant every each in 0..dots.size { is_pinned[each] == pins[..done].has(dots[each]) }
+
     dot = dots.partition_point(each => each.is_before(pin))
     if dot < dots.size and dots[dot] == pin { is_pinned[dot] = true }
   }
 
   is_pinned
+}
+
+pub proof fn shuffling_keeps_marks(dots: [Point], given: [Point], shuffled: [Point]) {
+  require geometry.are_finite(dots), distinct.is_rising(dots), is_permutation(given, shuffled)
+
+  claim identical(mark(dots, given), mark(dots, shuffled))
 }

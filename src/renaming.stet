@@ -2,8 +2,8 @@
 // merged, or the caller's input.
 
 import ../dots {
-  Curves, Limits, Merged, Point, has_no_crossing, is_thinned, keeps_limits, times_listed,
-  times_placed,
+  Curves, Limits, Merged, Point, has_no_crossing, is_thinned, keeps_limits, keeps_pinned,
+  times_listed, times_placed,
 }
 import ./geometry
 import ./matching
@@ -234,6 +234,39 @@ pub proof fn thinning_is_kept(
   } by {
     canonical_keeps_closeness(reach, positions[names[a]], positions[names[b]])
   }
+}
+
+pub proof fn pinned_are_kept(
+  named: Curves<Int>,
+  positions: [Point],
+  is_name_pinned: [Bool],
+  curves: Curves<Int>,
+  dots: [Point],
+  is_pinned: [Bool],
+  names: [Int],
+  limits: Limits,
+) {
+  require are_names(names, dots, positions), names.all_distinct(each => each)
+  require geometry.are_finite(positions), keeps_pinned(curves, dots, is_pinned, limits)
+  require are_merges_renamed(named.merged, curves.merged, names)
+  require is_name_pinned.size == positions.size
+  require every dot in 0..dots.size { is_pinned[dot] == is_name_pinned[names[dot]] }
+  require every name: Int {
+    times_placed(named, name) == times_placed(curves, dot_named(names, name))
+  }
+
+  claim keeps_pinned(named, positions, is_name_pinned, limits)
+
+  spec reach = Reach { distance: limits.merge_distance }
+  prove every a in 0..dots.size {
+    every b in 0..dots.size {
+      reach.spans_between(dots, a, b) == reach.spans_between(positions, names[a], names[b])
+    }
+  } by {
+    canonical_keeps_closeness(reach, positions[names[a]], positions[names[b]])
+  }
+
+  prove every dot in 0..dots.size { times_placed(named, names[dot]) == times_placed(curves, dot) }
 }
 
 spec fn step_named(names: [Int], step: Step) -> Step {

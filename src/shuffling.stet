@@ -1,26 +1,34 @@
-// Proves that the order in which points are given makes no difference to the curves.
+// Proves that the order in which points and pins are given makes no difference to the curves.
 
 part of dots
 
 // Of the points at one position, a shuffle may change which is on the curve. So this compares
 // positions.
-pub proof fn shuffling_keeps_curves<T: Copy>(
+pub proof fn shuffling_keeps_pinned_curves<T: Copy>(
   given: [T],
   shuffled: [T],
   position: fn(T) -> Point,
   limits: Limits,
+  pins: [Point],
+  shuffled_pins: [Point],
 ) {
-  require is_permutation(given, shuffled)
+  require is_permutation(given, shuffled), is_permutation(pins, shuffled_pins)
 
-  claim if join(given, position, limits) returns first
-      and join(shuffled, position, limits) returns second {
+  claim if join(given, position, limits, pins) returns first
+      and join(shuffled, position, limits, shuffled_pins) returns second {
     matching.curves_match(first, second, (a, b) => position(a) == position(b))
   } by {
-    shuffling_keeps_indexed_curves(given.map(position), shuffled.map(position), limits)
-    spec by_index = join_indexes(given.map(position), limits)
-    spec by_other_index = join_indexes(shuffled.map(position), limits)
-    spec first = join(given, position, limits)
-    spec second = join(shuffled, position, limits)
+    shuffling_keeps_pinned_indexes(
+      given.map(position),
+      shuffled.map(position),
+      limits,
+      pins,
+      shuffled_pins,
+    )
+    spec by_index = join_indexes(given.map(position), limits, pins)
+    spec by_other_index = join_indexes(shuffled.map(position), limits, shuffled_pins)
+    spec first = join(given, position, limits, pins)
+    spec second = join(shuffled, position, limits, shuffled_pins)
     points_take_their_places(first, by_index, given, second, by_other_index, shuffled, position)
   }
 }
@@ -40,6 +48,43 @@ proof fn points_take_their_places<T>(
   claim matching.curves_match(first, second, (a, b) => position(a) == position(b))
 }
 
+pub proof fn shuffling_keeps_pinned_indexes(
+  given: [Point],
+  shuffled: [Point],
+  limits: Limits,
+  pins: [Point],
+  shuffled_pins: [Point],
+) {
+  require is_permutation(given, shuffled), is_permutation(pins, shuffled_pins)
+
+  claim if join_indexes(given, limits, pins) returns first
+      and join_indexes(shuffled, limits, shuffled_pins) returns second {
+    are_at_same_places(first, given, second, shuffled)
+  }
+
+  if geometry.are_finite(given) {
+    distinct.shuffling_keeps_dots(given, shuffled)
+    pinning.shuffling_keeps_marks(distinct.find(given).dots, pins, shuffled_pins)
+  }
+}
+
+// This and the next say the same of calls that give no pins.
+pub proof fn shuffling_keeps_curves<T: Copy>(
+  given: [T],
+  shuffled: [T],
+  position: fn(T) -> Point,
+  limits: Limits,
+) {
+  require is_permutation(given, shuffled)
+
+  claim if join(given, position, limits) returns first
+      and join(shuffled, position, limits) returns second {
+    matching.curves_match(first, second, (a, b) => position(a) == position(b))
+  }
+
+  shuffling_keeps_pinned_curves(given, shuffled, position, limits, [], [])
+}
+
 pub proof fn shuffling_keeps_indexed_curves(given: [Point], shuffled: [Point], limits: Limits) {
   require is_permutation(given, shuffled)
 
@@ -48,7 +93,7 @@ pub proof fn shuffling_keeps_indexed_curves(given: [Point], shuffled: [Point], l
     are_at_same_places(first, given, second, shuffled)
   }
 
-  if geometry.are_finite(given) { distinct.shuffling_keeps_dots(given, shuffled) }
+  shuffling_keeps_pinned_indexes(given, shuffled, limits, [], [])
 }
 
 // Whether two sets of curves, each by indexes into its own points, run through the same positions.
