@@ -85,8 +85,6 @@ pub fn thin(dots: [Point], is_pinned: [Bool], reach: Reach) -> Thinned {
 
   prove every dot in 0..dots.size {
     if keepers[dot] == dot { thinned.kept.has(dot) }
-  } by {
-    prove count_among(thinned.merged, dot) == 0
   }
 
   thinned
@@ -124,14 +122,9 @@ fn find_keepers(dots: [Point], is_pinned: [Bool], reach: Reach) -> List<Int?> {
 
   entries =
     List.filled_by(dots.size, id => Entry { id, bounds: Bounds { low: dots[id], high: dots[id] } })
-  spec given = entries
   tree = BoxTree(entries)
   prove every entry in tree.entries {
     0 <= entry.id < dots.size and identical(entry.bounds.low, dots[entry.id])
-  }
-
-  prove every dot in 0..dots.size {
-    any entry in tree.entries { identical(entry, given[dot]) }
   }
 
   // The sort is stable, so equal crowds stay in order of position.
@@ -144,6 +137,7 @@ fn find_keepers(dots: [Point], is_pinned: [Bool], reach: Reach) -> List<Int?> {
 
   // The pinned dots go first, so that only another pinned one can merge them.
   for done, dot in order {
+    // So far only pinned dots are kept, and each one that has had its turn has a keeper.
     invariant are_sound(keepers, dots, reach)
     invariant every each in 0..dots.size {
       if keepers[each] == each { is_pinned[each] }
@@ -165,6 +159,8 @@ fn find_keepers(dots: [Point], is_pinned: [Bool], reach: Reach) -> List<Int?> {
 
   for dot in order {
     invariant are_sound(keepers, dots, reach)
+
+    // The pinned dots that were kept stay that way.
     invariant every each in 0..dots.size {
       if by_pins[each] == each { keepers[each] == each }
     }
