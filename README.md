@@ -65,10 +65,40 @@ The points with the most others within the merge distance are taken first, since
 Start with a merge distance of 1.5 to 2 times the outline's thickness, or the distance between two scans of it. Keep it below the distance between strands, and well below the radius of the tightest bend.
 - **Kept points are farther apart, so they need a wider gap limit.** They can be twice the merge distance apart, plus the spacing of the samples. Three times the merge distance is a good start, or your usual limit if that's more. With a gap limit at or under the merge distance, nothing is linked.
 - **Strands that are close become one** where they come within the merge distance of each other, and no junction need mark that.
-- **Ends and corners can be cut short** by up to the merge distance, since their points may be merged. A stroke that is shorter than that becomes one point.
+- **Ends and corners can be cut short** by up to the merge distance, since their points may be merged, unless you pin them. A stroke that is shorter than that becomes one point.
+
+## Pins
+If you know where the ends, corners or survey marks are, give their positions as `pins`. A point that's at exactly the position of a pin is kept, and the others are thinned out around it.
+
+```stet
+import local/dots
+
+fn show(curves: dots.Curves<Int>) {
+  for chain in curves.chains { Console.print(chain.map(x => "{x}").join(" ")) }
+}
+
+fn on_axis(x: Int) -> dots.Point { dots.Point { x: F64(x), y: 0.0 } }
+
+fn main() {
+  stroke = List.filled_by(21, x => x)
+  limits = dots.Limits { max_gap: 9.0, merge_distance: 3.0 }
+
+  show(dots.join(stroke, on_axis, limits))
+  show(dots.join(stroke, on_axis, limits, pins: [on_axis(0), on_axis(20)]))
+}
+```
+```text
+3 7 11 15 19
+0 4 8 12 16 20
+```
+
+- **Pin a thick outline's corner along its middle,** since the outermost point makes a sharper turn. Even then the turn can be well past 90 degrees at a square corner, since the points that are kept beside it may be off the middle. Try a turn limit of 120.
+- **Two pinned points within the merge distance of each other aren't both kept,** since no two kept points are that close. The pinned points are thinned out among themselves first, in the usual order, and any that's left out is listed in `merged`. To keep both, use a merge distance that's less than the distance between them.
+- **A pin affects only the merging.** It adds no point and forces no link, so a pinned point may be a stray. It wins no tie to be a keeper.
+- **A pin that matches no point is ignored,** even if it misses by a rounding error, or isn't finite. So work a pin out just as you do its point's position. Giving a pin twice is the same as giving it once.
 
 ## The calls
-`join(points, position, limits)` returns your own points. `join_indexes(positions, limits)` returns their indexes, which suits points that are large or can't be copied. Both fail with `InvalidInput` if a coordinate isn't finite or a limit is out of range.
+`join(points, position, limits, pins)` returns your own points. `join_indexes(positions, limits, pins)` returns their indexes, which suits points that are large or can't be copied. `pins` is empty if you leave it out. Both fail with `InvalidInput` if a point's coordinate isn't finite or a limit is out of range.
 
 | `Limits` | |
 |-|-|
@@ -99,17 +129,18 @@ With such a gap limit, some inputs take time that grows with the square of their
 - Many long, slanting links that run side by side.
 - Many points that each tie with a whole cluster, because it's too small for their distances to tell its points apart. This one takes that much memory too.
 
-Merging usually saves time. A million points along outlines, each close to ten others, take about a third as long as they do unmerged, or less, and so does a blob that's all within the merge distance. The slowest input is a dense blob that's a few merge distances wide, whose time grows with its size to the power of 1.5: 2 seconds for 160,000 points, and 30 for a million.
+Merging usually saves time. A million points along outlines, each close to ten others, take about a third as long as they do unmerged, or less, and so does a blob that's all within the merge distance. The slowest input is a dense blob that's a few merge distances wide, whose time grows with its size to the power of 1.5: 2 seconds for 160,000 points, and 30 for a million. A million points with 10,000 pins take about as long as with none.
 
 ## What's proved
 These are proved of `join_indexes`, for every call that returns.
-- It fails just when a coordinate or a limit is invalid.
+- It fails just when a point's coordinate or a limit is invalid, whatever the pins are.
 - Every distinct position is in exactly one chain, one loop, the strays or the merged list, and only once, so no point has more than two links. Every other point is listed as a duplicate of the first one at its position.
-- Every merged point is within the merge distance of its keeper, which is on a curve or is a stray. No two kept points are that close. At a merge distance of 0, nothing is merged.
+- Every merged point is within the merge distance of its keeper, which is on a curve or is a stray. No two kept points are that close. At a merge distance of 0, nothing is merged, and pins change no answer.
+- A pinned point is merged only if it's within the merge distance of another pinned point, which is on a curve or is a stray.
 - No two links cross or touch, apart from sharing an end. That covers the link that closes a loop, and the search that spares it from trying every pair.
 - No turn is over the limit by more than a billionth of a degree, even where a loop closes.
 - No link is over the gap limit. This one is checked on every call, as each link is made, and the proof carries it through to the result.
-- After a shuffle, the chains, loops, strays and junctions have the same positions in the same order, the rivals have the same conflicts, and the same positions are merged into the same keepers.
+- After a shuffle of the points, the pins or both, the chains, loops, strays and junctions have the same positions in the same order, the rivals have the same conflicts, and the same positions are merged into the same keepers.
 
 `join` is proved to fail as `join_indexes` does, and otherwise to give its answer with each index swapped for its point, so all of those hold for it too. `Curves.map` is proved to convert each point and change nothing else.
 
@@ -117,13 +148,14 @@ Where the proofs stop:
 - They go by the package's own formulas for a length, an angle, whether two given points are close and whether two given links cross. Lengths and angles are in F64, and crossings use exact arithmetic. Those formulas are only tested.
 - `join` and `Curves.map` are proved for whole numbers and for a sample record (proved.stet), with any function that has no side effects. They treat every type alike.
 - They don't say that any link is made. A result with only strays would pass them.
-- They don't say which of two close points is kept, or that a keeper is the nearest.
+- They don't say which of two close points is kept, if both are pinned or neither is, or that a keeper is the nearest.
 
 ## What's only tested
 The drawn tests use whole numbers, and also coordinates that round, such as tenths, with near ties and points that are almost in line.
 - The formulas above. The tests check every link and every pair of links with arithmetic of their own, which is exact for crossings, and lets a length round in its last digits.
 - The right links are chosen, and each refused one is marked at the right ends for the right reason. The tests recover known shapes, expect the same links when a scatter is turned or mirrored, and compare the package with a plain version that tries every pair.
-- The right points are kept, each keeper is the nearest, and the curves are those that the kept points give alone. The tests compare the package with a plain version that tries every pair.
+- The right points are kept, each keeper is the nearest, and the curves are those that the kept points give alone. The tests compare the package with a plain version that tries every pair, with pins and without.
+- A pin that's repeated or matches no point changes nothing.
 - Each list in the result is in order, each curve starts and runs as described above, and a shuffle leaves the positions of the duplicates the same.
 - Which `InvalidInput` a call fails with, and that `position` is called once for each point.
 - No call panics or runs forever.

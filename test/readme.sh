@@ -19,7 +19,7 @@ cp "$package/package.stet" .
 block stet 1 > src/main.stet
 stet add "$package" local/dots
 stet prove
-for example in 1 2; do
+for example in 1 2 3; do
   block stet $example > src/main.stet
   stet build --dev -o example
   ./example > printed

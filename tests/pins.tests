@@ -72,6 +72,20 @@ test "a rectangle keeps its pinned corners" {
   expect curves == Curves { loops: [ring], merged: curves.merged }
 }
 
+test "a thick outline turns at corners that are pinned along its middle, and passes outer ones by" {
+  border = List
+    .filled_by(43 * 33, i => at(F64(i / 33 - 1), F64(i % 33 - 1)))
+    .filter(p => p.x <= 1.0 or p.x >= 39.0 or p.y <= 1.0 or p.y >= 29.0)
+  limits = Limits { max_gap: 12.0, max_turn_degrees: 120.0, merge_distance: 4.0 }
+
+  middle = [at(0.0, 0.0), at(0.0, 30.0), at(40.0, 0.0), at(40.0, 30.0)]
+  curves = dots.join(border, point => point, limits, middle)
+  expect curves.loops.size == 1 and middle.all(corner => curves.loops[0].has(corner))
+
+  outermost = [at(-1.0, -1.0), at(-1.0, 31.0), at(41.0, -1.0), at(41.0, 31.0)]
+  expect dots.join(border, point => point, limits, outermost).strays == outermost
+}
+
 test "giving a pin twice is the same as giving it once" {
   expect join(stroke_to(6), 1.0, 2.5, along([6.0, 0.0, 6.0, -0.0]))
     == join(stroke_to(6), 1.0, 2.5, along([0.0, 6.0]))
