@@ -132,14 +132,14 @@ With such a gap limit, some inputs take time that grows with the square of their
 Merging usually saves time. A million points along outlines, each close to ten others, take about a third as long as they do unmerged, or less, and so does a blob that's all within the merge distance. The slowest input is a dense blob that's a few merge distances wide, whose time grows with its size to the power of 1.5: 2 seconds for 160,000 points, and 30 for a million. A million points with 10,000 pins take about as long as with none.
 
 ## What's proved
-These are proved of `join_indexes`, for every call that returns.
-- It fails just when a point's coordinate or a limit is invalid, whatever the pins are.
+These are proved of every call of `join_indexes` that doesn't panic or run forever.
+- It fails if a point's coordinate or a limit is invalid, and never otherwise, whatever the pins are.
 - Every distinct position is in exactly one chain, one loop, the strays or the merged list, and only once, so no point has more than two links. Every other point is listed as a duplicate of the first one at its position.
-- Every merged point is within the merge distance of its keeper, which is on a curve or is a stray. No two kept points are that close. At a merge distance of 0, nothing is merged, and pins change no answer.
-- A pinned point is merged only if it's within the merge distance of another pinned point, which is on a curve or is a stray.
-- No two links cross or touch, apart from sharing an end. That covers the link that closes a loop, and the search that spares it from trying every pair.
+- Every merged point is within the merge distance of its keeper, which is a kept point: one that's on a curve or is a stray. No two kept points are that close. At a merge distance of 0, nothing is merged, and pins change no answer.
+- A pinned point is kept, unless it's within the merge distance of another pinned point that's kept. Then it's merged, and its keeper needn't be pinned.
+- No two links cross or touch, apart from sharing an end. That includes the link that closes a loop.
 - No turn is over the limit by more than a billionth of a degree, even where a loop closes.
-- No link is over the gap limit. This one is checked on every call, as each link is made, and the proof carries it through to the result.
+- No link is over the gap limit. This one is checked on every call: a link that was too long would cause a panic, so it can't reach the result.
 - After a shuffle of the points, the pins or both, the chains, loops, strays and junctions have the same positions in the same order, the rivals have the same conflicts, and the same positions are merged into the same keepers.
 
 `join` is proved to fail as `join_indexes` does, and otherwise to give its answer with each index swapped for its point, so all of those hold for it too. `Curves.map` is proved to convert each point and change nothing else.
@@ -147,7 +147,7 @@ These are proved of `join_indexes`, for every call that returns.
 Where the proofs stop:
 - They go by the package's own formulas for a length, an angle, whether two given points are close and whether two given links cross. Lengths and angles are in F64, and crossings use exact arithmetic. Those formulas are only tested.
 - `join` and `Curves.map` are proved for whole numbers and for a sample record (proved.stet), with any function that has no side effects. They treat every type alike.
-- They don't say that any link is made. A result with only strays would pass them.
+- They don't say that any link is made, or that any doubtful place is marked. A result with only strays and no junctions would pass them.
 - They don't say which of two close points is kept, if both are pinned or neither is, or that a keeper is the nearest.
 
 ## What's only tested
