@@ -1,0 +1,58 @@
+// Where two outlines cross, the curves may swap arms. The place has to be marked.
+
+import dots { Curves, Junction, Limits, Point, Rival }
+import math { tau }
+
+fn at(x: F64, y: F64) -> Point { Point { x, y } }
+fn place(point: Point) -> (F64, F64) { (point.x, point.y) }
+
+// An X with no point at its middle, whose halves are each moved `shift` away from the y axis.
+fn cross(shift: F64) -> List<Point> {
+  List.filled_by(10, i => F64(2 * i - 9)).flat_map(i => {
+    x = 3.0 * i + if i < 0.0 { -shift } else { shift }
+    [at(x, 2.0 * i), at(x, -2.0 * i)].list()
+  })
+}
+
+// Expects a `>` and a `<`, and returns their junctions.
+fn junctions_of_cross(shift: F64, max_gap: F64) -> List<Junction<Point>> {
+  points = cross(shift).sorted_by(place)
+  curves = dots.join(points, point => point, Limits { max_gap })
+  expect curves.chains.map(chain => chain.sorted_by(place))
+    == [points[..10].list(), points[10..].list()]
+  curves.junctions
+}
+
+fn branch<T: Copy>(point: T, rival: T) -> Junction<T> {
+  Junction { point, rivals: [Rival { point: rival, conflict: :branch }] }
+}
+
+// The four corners of a rectangle, each with the opposite one as its rival.
+fn diagonals(x: F64, y: F64) -> List<Junction<Point>> {
+  [at(-x, -y), at(-x, y), at(x, -y), at(x, y)].map(each => branch(each, at(-each.x, -each.y)))
+}
+
+test "an X whose arms are swapped is marked at the four points around its middle" {
+  expect junctions_of_cross(0.0, each(15.0, F64.infinity())) == diagonals(3.0, 2.0)
+}
+
+test "a figure eight that comes back as two loops is marked at its waist" {
+  points = List.filled_by(100, i => {
+    t = tau * (F64(i) + 0.5) / 100.0
+    at(3.0 * t.sin(), (2.0 * t).sin())
+  })
+
+  curves = dots.join_indexes(points, Limits { max_gap: 0.6 })
+  expect curves.loops.map(ring => ring.size) == [50, 50]
+  expect curves.junctions.sorted_by(each => each.point)
+    == [branch(0, 99), branch(49, 50), branch(50, 49), branch(99, 0)]
+}
+
+test "a swap is marked only if its new links are within the gap limit" {
+  expect junctions_of_cross(3.0, 15.0) == diagonals(6.0, 2.0)
+  expect junctions_of_cross(3.0, 12.0) == []
+}
+
+test "a swap isn't marked if a new link is over twice as long as any at its ends" {
+  expect junctions_of_cross(4.0, F64.infinity()) == []
+}
