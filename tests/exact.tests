@@ -44,6 +44,11 @@ pub fn segments_cross(a: Point, b: Point, c: Point, d: Point) -> Bool {
   if is_strictly_between(a, c, b) or is_strictly_between(a, d, b) { return true }
   if is_strictly_between(c, a, d) or is_strictly_between(c, b, d) { return true }
 
+  cross_inside(a, b, c, d)
+}
+
+// Whether each of the segments ab and cd passes through the inside of the other.
+pub fn cross_inside(a: Point, b: Point, c: Point, d: Point) -> Bool {
   signed_area(a, b, c).sign() * signed_area(a, b, d).sign() < 0
     and signed_area(c, d, a).sign() * signed_area(c, d, b).sign() < 0
 }

@@ -1,7 +1,8 @@
 // A plain version of the whole method, which tries every pair and has no trees. The package has to
-// make the same links, and mark the refused ones at the same ends for the same reasons.
+// make the same links, and mark the doubtful ones at the same ends for the same reasons.
 
 import dots { Conflict, Junction, Limits, Point, Rival }
+import math { tau }
 import random
 import ./exact
 import ./plain { Pixel }
@@ -148,16 +149,50 @@ fn Model.run(edit self) {
   for pair in waiting { @try_link(pair) }
 }
 
-// Why a refused link is marked at `dot`, if it is. This goes by the finished curves.
+// Whether `dot` ends no chain, and would turn less if it were linked to `new` in place of `now`.
+fn Model.prefers(self, dot: Int, now: Int, new: Int) -> Bool {
+  partners(@made, dot).any(back => back != now and @turn(back, dot, new) < @turn(back, dot, now))
+}
+
+fn Model.is_short(self, a: Int, b: Int) -> Bool {
+  @length(a, b) <= @gap
+    and [a, b].any(end => partners(@made, end).any(to => @length(a, b) <= 2.0 * @length(end, to)))
+}
+
+// The new links of each doubtful swap. This tries every two links, in both directions.
+fn Model.swapped(self) -> List<Pair> {
+  directed = @made + @made.map(((a, b)) => (b, a))
+  var pairs = List<Pair>()
+  for (a, b) in directed {
+    for (c, d) in directed {
+      is_doubtful = a != c
+        and a != d
+        and b != c
+        and b != d
+        and @prefers(a, b, c)
+        and @prefers(b, a, d)
+        and @prefers(c, d, a)
+        and @prefers(d, c, b)
+        and @is_short(a, c)
+        and @is_short(b, d)
+        and exact.cross_inside(@points[a], @points[c], @points[b], @points[d])
+      if is_doubtful { pairs.extend([pair_of(a, c), pair_of(b, d)]) }
+    }
+  }
+
+  pairs
+}
+
+// Why a doubtful link is marked at `dot`, if it is. This goes by the finished curves.
 fn Model.mark(self, dot: Int, other: Int) -> Conflict? {
   if partners(@made, dot).size == 2 { return :branch }
   if not @takes(dot, other) { return :sharp_turn }
   if @takes(other, dot) { :crossing } else { none }
 }
 
-fn Model.junctions(self) -> List<Junction<Int>> {
+fn Model.junctions(self, doubtful: [Pair]) -> List<Junction<Int>> {
   junctions = List.filled_by(@points.size, dot => {
-    rivals = partners(@refused, dot)
+    rivals = partners(doubtful, dot)
       .sorted()
       .filter_map(other => Rival { point: other, conflict: try @mark(dot, other) })
     Junction { point: dot, rivals }
@@ -181,8 +216,9 @@ fn expect_agreement(scatter: [Point], gap: F64, max_turn: F64) {
 
   marked =
     curves.junctions.flat_map(each => each.rivals.map(rival => pair_of(each.point, rival.point)))
-  expect Set.of(marked) == Set.of(model.refused)
-  expect curves.junctions == model.junctions()
+  doubtful = Set.of(model.refused + model.swapped())
+  expect Set.of(marked) == doubtful
+  expect curves.junctions == model.junctions(doubtful.keys())
 }
 
 test "the package agrees with the plain version" (seed: u32) {
@@ -200,6 +236,26 @@ test "the package agrees with the plain version on coordinates that round" (scan
   max_turn = max_turns[rng.below(max_turns.size)]
   count = rng.below(40)
   expect_agreement(scan.draw(edit rng, count), gap, max_turn)
+}
+
+test "the package agrees with the plain version where strokes cross" (seed: u32) {
+  var rng = random.new(seed)
+  var scatter = List<Point>(), angle = tau * rng.float()
+  for _ in 0..rng.between(2, 4) {
+    // Each stroke has its own spacing, and leaves a hole of up to three steps at the crossing.
+    (step, hole, waver) = (0.7 + rng.float(), 1.5 * rng.float(), 0.3 * rng.float())
+    angle += 0.2 + rng.float()
+    for i in 0..8 {
+      along = step * if i < 4 { F64(i - 3) - hole } else { F64(i - 4) + hole }
+      aside = waver * rng.float()
+      scatter.push(Point {
+        x: along * angle.cos() - aside * angle.sin(),
+        y: along * angle.sin() + aside * angle.cos(),
+      })
+    }
+  }
+
+  expect_agreement(scatter, [2.0, 3.0, 100.0][rng.below(3)], max_turns[rng.between(2, 6)])
 }
 
 test "two bearings that round to the same turn are told apart" {
