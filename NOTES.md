@@ -9,7 +9,7 @@
 3. No two links cross or touch. They may share an end and nothing else.
 4. No link is longer than my gap limit, as lengths are measured below.
 5. No curve turns more sharply than my turn limit, give or take a billionth of a degree.
-6. Shuffling my points or my pins changes neither the curves nor which positions are merged into which.
+6. Shuffling my points or my pins changes neither the curves, nor the junctions, nor which positions are merged into which.
 7. Every merged point is within the merge distance of its keeper, which is on a curve or is a stray.
 8. No two kept points are within the merge distance of each other.
 9. With a merge distance of 0, pins change no answer.
@@ -25,13 +25,13 @@
 - A merged point's keeper is the nearest of all the kept points, whenever that one was kept. A tie goes to the smaller x, and then the smaller y. Being pinned wins no tie.
 - The chains, loops, strays and junctions are those that the kept points would give alone. No point is moved.
 - It needn't be fast with a gap limit far above the spacing, on the inputs that README.md lists. A dense blob mustn't stall the merging, and merging a million points along outlines takes no longer than joining them unmerged. A million points with 10,000 pins take about as long as with none.
-- A link that had no rival isn't doubtful. So two close strands whose samples alternate can come back as one zigzag, and at a turn limit of 180 a nearly straight stroke can close into a thin loop, both with no junction.
+- A link that had no rival isn't doubtful, unless it meets README.md's rule for crossings. So two close strands whose samples alternate can come back as one zigzag, and at a turn limit of 180 a nearly straight stroke can close into a thin loop, both with no junction.
 - Points that tie for nearest are all proposed, so a tie shows up as a junction if they can't all be linked.
 - Of two links that score the same, the shorter wins, and then the one whose ends have the smaller x and y. So turning or mirroring an input may change its curves, but only where distances or turns tie.
 - The opposite side ends at a right angle. A turn limit over 90 degrees doesn't widen that search, but the end of a chain that tries again looks as far around as the limit allows.
 - A link that nothing carries on is made only if it was proposed in the first round. So strays that lose their first choice don't pair up with each other, and the link that they pass up isn't marked.
 - A refused link is marked at each end that can't take it, or at both ends if its only fault is a crossing. That goes by the finished curves. A speck within the gap limit of a curve therefore puts a junction on the curve.
 - Each list in the result is in order of x and then y, going by the first point of each curve, and by the merged point and not its keeper. So are a junction's rivals. Duplicates at one position are in the order that they were given.
-- A near tie isn't a tie, even if it comes only from rounding.
+- A near tie isn't a tie, even if it comes only from rounding. That goes for the turns and lengths in the rule for crossings too, which are compared in F64 with no tolerance.
 - 0.0 and -0.0 are the same coordinate.
 - Two points whose distance overflows an F64 are never linked, even with no gap limit, and never close.

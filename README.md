@@ -111,7 +111,7 @@ fn main() {
 | `chains` | Open curves of two or more points, each from its end with the smaller x (or else y). |
 | `loops` | Closed curves of three or more points, each from its point with the smallest x (or else y), counterclockwise if y points up. The first point isn't repeated. |
 | `strays` | Points with no link. |
-| `junctions` | Points where a link was proposed and refused. Each lists its `rivals`, with the `conflict`: `:branch` (it has two links already), `:sharp_turn` or `:crossing`. |
+| `junctions` | Points where a link was proposed and refused, or where outlines may cross (see Crossings). Each lists its `rivals`, with the `conflict`: `:branch` (it has two links already), `:sharp_turn` or `:crossing`. |
 | `duplicates` | Points that were set aside because an earlier one, their `original`, has exactly the same position. The original may itself be merged. |
 | `merged` | Points that were thinned out, in order of x and then y. Each has its `keeper`, the nearest point that's on a curve or is a stray. |
 
@@ -120,8 +120,18 @@ fn main() {
 2. A link scores for each end that proposed it, and for how smoothly other links carry it on. Links are made from the best down, and one that breaks a rule is refused and marked as a junction.
 3. Points that still have room try again, twice. A link that nothing carries on waits until last, since it may be a rung between two strands.
 
-Strands come apart best when they're farther from each other than their samples are. Closer ones often do, with junctions along them. But if a zigzag between them is within the turn limit, they can come back as one curve with no junction. Links never cross, so where two outlines do, they're cut or turned aside.
+Strands come apart best when they're farther from each other than their samples are. Closer ones often do, with junctions along them. But if a zigzag between them is within the turn limit, they can come back as one curve with no junction.
 
+## Crossings
+Links never cross, so where two outlines do, they're cut or turned aside. An X may come back as a `>` and a `<`, and a figure eight as two loops. The points can't settle which reading is right, so the curves are left alone, and the place is marked by this rule.
+
+Take two links with four different ends, none of which ends a chain. Imagine their ends swapping partners, so that the two new links cross, each through the inside of the other. The place is doubtful if both of these hold:
+- At each of the four ends, the curve would turn less by the new link than it does now.
+- Each new link is within the gap limit, and at most twice as long as the longest link that's now at either of its two ends.
+
+Then each of the four is a junction, with its new partner as a rival and `:branch` as the conflict. A junction lists a rival only once. **A crossing can still go unmarked,** such as one with a wide hole at its middle, or one next to the end of a chain.
+
+## Speed
 A million points take 6 to 18 seconds on one core, and under 1 GB (bench/main.stet). A gap limit far above the spacing can be slower: pure noise with no gap limit and a turn limit of 1 degree takes 100 seconds.
 
 With such a gap limit, some inputs take time that grows with the square of their size, so keep the limit small for input that you don't control.
@@ -153,7 +163,7 @@ Where the proofs stop:
 ## What's only tested
 The drawn tests use whole numbers, and also coordinates that round, such as tenths, with near ties and points that are almost in line.
 - The formulas above. The tests check every link and every pair of links with arithmetic of their own, which is exact for crossings, and lets a length round in its last digits.
-- The right links are chosen, and each refused one is marked at the right ends for the right reason. The tests recover known shapes, expect the same links when a scatter is turned or mirrored, and compare the package with a plain version that tries every pair.
+- The right links are chosen, and each refused one is marked at the right ends for the right reason, as is each crossing that meets the rule above. The tests recover known shapes, expect the same links when a scatter is turned or mirrored, and compare the package with a plain version that tries every pair of points and every pair of links.
 - The right points are kept, each keeper is the nearest, and the curves are those that the kept points give alone. The tests compare the package with a plain version that tries every pair, with pins and without.
 - A pin that's repeated or matches no point changes nothing.
 - Each list in the result is in order, each curve starts and runs as described above, and a shuffle leaves the positions of the duplicates the same.

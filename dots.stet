@@ -17,6 +17,7 @@ import ./src/merging
 import ./src/pinning
 import ./src/reach { Reach }
 import ./src/renaming
+import ./src/swaps
 import ./src/tracing { Step }
 
 pub type Point = geometry.Point
@@ -40,7 +41,8 @@ pub data Curves<T> {
   // Points that have no link.
   strays: List<T> = [],
 
-  // Points where a link was proposed and refused. Each is also on a curve, or is a stray.
+  // Points where a link was proposed and refused, or where two outlines may have crossed and
+  // swapped arms. Each is also on a curve, or is a stray.
   junctions: List<Junction<T>> = [],
 
   // Points that were set aside, because one that was given before them has the same position.
@@ -207,7 +209,7 @@ fn connect(dots: [Point], limits: Limits) -> Curves<Int> {
     chains: paths.chains,
     loops: paths.loops,
     strays: paths.strays,
-    junctions: junctions.find(outcome.links, outcome.refused),
+    junctions: junctions.find(outcome.links, outcome.refused + swaps.find(outcome.links)),
   }
 }
 

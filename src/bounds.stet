@@ -65,19 +65,17 @@ pub type Cone { apex: Point, half_angle: F64, ahead: Point, from_left: Point, fr
 const cone_margin = 1e-6
 
 pub fn Cone.new(from: Point, apex: Point, max_turn: F64) -> Cone {
-  heading = geometry.bearing(from, apex)
+  length = geometry.distance(from, apex)
+  (x, y) = ((apex.x - from.x) / length, (apex.y - from.y) / length)
   half_angle = max_turn + cone_margin
+  (sin, cos) = (half_angle.to_radians().sin(), half_angle.to_radians().cos())
   Cone {
     apex,
     half_angle,
-    ahead: direction(heading),
-    from_left: direction(heading + half_angle - 90.0),
-    from_right: direction(heading - half_angle + 90.0),
+    ahead: Point { x, y },
+    from_left: Point { x: x * sin + y * cos, y: y * sin - x * cos },
+    from_right: Point { x: x * sin - y * cos, y: y * sin + x * cos },
   }
-}
-
-fn direction(bearing: F64) -> Point {
-  Point { x: bearing.to_radians().cos(), y: bearing.to_radians().sin() }
 }
 
 // Returns false only if no point of the rectangle is in the cone.

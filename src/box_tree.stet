@@ -227,6 +227,27 @@ fn BoxTree.any_under(
   @any_under(index + 1, may_hold, accepts) or @any_under(node.second_child, may_hold, accepts)
 }
 
+// Calls `found` with each entry whose rectangle passes `may_hold`, which is as for `any`.
+pub fn BoxTree.visit(self, may_hold: fn(Bounds) -> Bool, found: fn(Int)) {
+  if not @nodes.is_empty() { @visit_under(0, may_hold, found) }
+}
+
+fn BoxTree.visit_under(self, index: Int, may_hold: fn(Bounds) -> Bool, found: fn(Int)) {
+  node = @nodes[index]
+  if node.is_leaf() {
+    for entry in @entries[node.start..node.end] {
+      if may_hold(entry.bounds) { found(entry.id) }
+    }
+
+    return
+  }
+
+  for child in [index + 1, node.second_child] {
+    // allow(may-not-terminate): the tree is balanced, so it's under 64 levels deep.
+    if may_hold(@nodes[child].bounds) { @visit_under(child, may_hold, found) }
+  }
+}
+
 pub fn Entry.is_close(self, from: Point, reach: Reach) -> Bool { reach.spans(from, @bounds.low) }
 
 // Returns the ids of the entries that are close to `from`, in no particular order. The entries have

@@ -54,6 +54,11 @@ pub fn side(a: Point, b: Point, point: Point) -> Int {
   if estimate != 0 { estimate } else { exact_side(a, b, point) }
 }
 
+// Whether each of the segments ab and cd passes through the inside of the other.
+pub fn cross_inside(a: Point, b: Point, c: Point, d: Point) -> Bool {
+  side(a, b, c) * side(a, b, d) < 0 and side(c, d, a) * side(c, d, b) < 0
+}
+
 // Like `side`, but also returns 0 if rounding leaves the answer in doubt.
 fn clear_side(a: Point, b: Point, point: Point) -> Int {
   clear_sign((b.x - a.x) * (point.y - a.y), (b.y - a.y) * (point.x - a.x))

@@ -1,4 +1,4 @@
-// Marks the places where a link was proposed and not made.
+// Marks the places where a link might have been made, and wasn't.
 
 import ./links { Conflict, Links, Pair }
 
@@ -6,11 +6,11 @@ import ./links { Conflict, Links, Pair }
 pub data Junction<T> { point: T, rivals: List<Rival<T>> }
 pub data Rival<T> { point: T, conflict: Conflict }
 
-// A refused link is marked at each end that can't take it. If both could, then it was refused for
-// crossing another, and it's marked at both.
-pub fn find(links: Links, refused: [Pair]) -> List<Junction<Int>> {
+// A doubtful link is marked at each end that can't take it. If both could, then it was refused for
+// crossing another, and it's marked at both. It may be given more than once.
+pub fn find(links: Links, doubtful: [Pair]) -> List<Junction<Int>> {
   var marks = List<(Int, Rival<Int>)>()
-  for pair in refused {
+  for pair in doubtful {
     is_crossed = links.fits_both_ends(pair.low, pair.high)
     for (dot, other) in [(pair.low, pair.high), (pair.high, pair.low)] {
       conflict = if is_crossed {
@@ -24,6 +24,7 @@ pub fn find(links: Links, refused: [Pair]) -> List<Junction<Int>> {
   }
 
   marks.sort_by(((dot, rival)) => (dot, rival.point))
+  marks.dedup()
   marks.chunks_by(((dot, _)) => dot).map(group => {
     Junction { point: group[0].0, rivals: group.map(((_, rival)) => rival) }
   })

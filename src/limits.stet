@@ -8,6 +8,10 @@ import ./geometry { Point }
 // thinned out before any are linked. It has to be finite, and 0 merges none.
 pub data Limits { max_gap: F64, max_turn_degrees: F64 = 60.0, merge_distance: F64 = 0.0 }
 
+// The gap limit, but finite. If a distance overflows, so may the differences that its bearing comes
+// from.
+pub fn Limits.longest_link(self) -> F64 { min(@max_gap, F64.max_value()) }
+
 // A turn may be this many degrees over, so that rounding doesn't break a hexagon at a limit of 60.
 const turn_tolerance = 1e-9
 

@@ -141,9 +141,7 @@ fn Search.nearest(
   may_hold: fn(Bounds) -> Bool,
   accepts: fn(Int) -> Bool,
 ) -> List<Int> {
-  // If a distance overflows, so may the differences that its bearing comes from.
-  reach = min(@links.limits.max_gap, F64.max_value())
-  @tree.nearest(@links.dots[dot], reach, may_hold, other => {
+  @tree.nearest(@links.dots[dot], @links.limits.longest_link(), may_hold, other => {
     other != dot
       and accepts(other)
       and @links.fits_both_ends(dot, other)

@@ -1,0 +1,93 @@
+// Finds where two outlines may cross, though their curves turn aside. There the ends of two links
+// could swap partners, and give two new links that cross and are straighter at all four ends.
+
+import ./bounds { Bounds, Cone }
+import ./box_tree { BoxTree, Entry }
+import ./geometry
+import ./links { Links, Pair }
+import ./reach { Reach }
+
+// A dot where a curve turns, between its links to `before` and `after`. A new link may be as long
+// as the greater `reach` of its two ends.
+data Bend { before: Int, dot: Int, after: Int, turn: F64, reach: F64 }
+
+// No new link could be straighter than straight on, so that isn't a bend, and nor is a chain's end.
+fn bend_at(links: Links, dot: Int) -> Bend? {
+  :two(before, after) = links.neighbors[dot] else return none
+  turn = links.turn(before, dot, after)
+  if turn == 0.0 { return none }
+
+  longest = max(links.length(Pair(before, dot)), links.length(Pair(dot, after)))
+  Bend { before, dot, after, turn, reach: min(2.0 * longest, links.limits.longest_link()) }
+}
+
+// Whether the curve would turn less here if its link to `partner` went to `rival` instead.
+fn Bend.prefers(self, links: Links, partner: Int, rival: Int) -> Bool {
+  back = if partner == @after { @before } else { @after }
+  links.turn(back, @dot, rival) < @turn
+}
+
+// Returns the new links of every such swap, some of them more than once.
+pub fn find(links: Links) -> List<Pair> {
+  bends = List.filled_by(links.dots.size, dot => bend_at(links, dot))
+  var entries = List<Entry>()
+  for id, dot in links.dots {
+    if bends[id] is not none { entries.push(Entry { id, bounds: Bounds.around(dot, dot) }) }
+  }
+
+  search = Search { links, bends, tree: BoxTree(entries) }
+  var pairs = List<Pair>()
+
+  // In the tree's order, each search runs through much the same nodes as the last.
+  for entry in search.tree.entries {
+    bend = search.bend(entry.id)
+    search.visit_rivals(bend, rival => {
+      for partner in [bend.before, bend.after] {
+        for its_partner in [rival.before, rival.after] {
+          if search.is_doubtful(bend.dot, partner, rival.dot, its_partner) {
+            pairs.extend([Pair(bend.dot, rival.dot), Pair(partner, its_partner)])
+          }
+        }
+      }
+    })
+  }
+
+  pairs
+}
+
+type Search { links: read Links, bends: [Bend?], tree: BoxTree }
+
+fn Search.bend(self, dot: Int) -> Bend { @bends[dot] else panic("the tree holds only bends") }
+
+// Visits the bends in this one's reach that may be straighter ahead, whichever way the curve runs.
+// So a new link is found from its end that has the greater reach.
+fn Search.visit_rivals(self, bend: Bend, visit: fn(Bend)) {
+  at = @links.dots[bend.dot]
+  reach = Reach { distance: bend.reach }
+  onward = Cone(@links.dots[bend.before], at, bend.turn)
+  backward = Cone(@links.dots[bend.after], at, bend.turn)
+  @tree.visit(
+    bounds => reach.may_span(at, bounds) and (onward.may_meet(bounds) or backward.may_meet(bounds)),
+    dot => {
+      if dot != bend.dot and dot != bend.before and dot != bend.after { visit(@bend(dot)) }
+    },
+  )
+}
+
+// Whether the links ab and cd might have been ac and bd. The dot c isn't a or b.
+fn Search.is_doubtful(self, a: Int, b: Int, c: Int, d: Int) -> Bool {
+  dots = @links.dots
+  d != a
+    and d != b
+    and @would_do(a, b, c, d)
+    and @would_do(b, a, d, c)
+    and geometry.cross_inside(dots[a], dots[c], dots[b], dots[d])
+}
+
+// Whether a link from a to c would be short enough, and straighter than ab at a and than cd at c.
+fn Search.would_do(self, a: Int, b: Int, c: Int, d: Int) -> Bool {
+  (some(first), some(second)) = (@bends[a], @bends[c]) else return false
+  @links.length(Pair(a, c)) <= max(first.reach, second.reach)
+    and first.prefers(@links, b, c)
+    and second.prefers(@links, d, a)
+}
