@@ -1,7 +1,9 @@
 // Joins inputs that lie along slanting lines, which upright rectangles fit badly. Each has to give
-// the right answer within the time limit.
+// the right answer within the time limit. The one argument is a seed for those that are drawn.
 
 import dots { Curves, Limits, Point }
+import math { tau }
+import random
 
 const time_limit = 10s
 
@@ -26,4 +28,33 @@ fn run_map_line() {
   })
 }
 
-fn main() { run_map_line() }
+// Lines of any slope, evenly sampled or not, whose turn limits are about as small as their
+// rounding.
+fn run_drawn_lines(edit rng: random.Rng) {
+  for origin in [0.0, 1e3, 5e6, 1e9] {
+    for max_turn_degrees in [0.0, 1e-8, 1e-6] {
+      for jitter in [0.0, 0.9] {
+        (angle, step) = (tau * rng.float(), 0.01 + rng.float())
+        points = List.filled_by(50_000, i => {
+          along = step * (F64(i) + jitter * rng.float())
+          Point { x: origin + along * angle.cos(), y: along * angle.sin() }
+        })
+
+        name = "a line from {origin}, with jitter {jitter} and turns of {max_turn_degrees}"
+        limits = Limits { max_gap: F64.infinity(), max_turn_degrees }
+        run(
+          name,
+          points,
+          limits,
+          curves => curves.loops.is_empty() and not curves.chains.is_empty(),
+        )
+      }
+    }
+  }
+}
+
+fn main() {
+  var rng = random.new(Env.args().first()?.to_int() else 1)
+  run_map_line()
+  run_drawn_lines(edit rng)
+}

@@ -258,6 +258,18 @@ test "the package agrees with the plain version where strokes cross" (seed: u32)
   expect_agreement(scatter, [2.0, 3.0, 100.0][rng.below(3)], max_turns[rng.between(2, 6)])
 }
 
+test "the package agrees with the plain version on a line that rounding bends" (seed: u32) {
+  var rng = random.new(seed)
+  (origin, angle) = ([0.0, 1e3, 5e4, 5e6][rng.below(4)], tau * rng.float())
+  jitter = [0.0, 0.9][rng.below(2)]
+  line = List.filled_by(rng.below(60), i => {
+    along = 0.3 * (F64(i) + jitter * rng.float())
+    Point { x: origin + along * angle.cos(), y: along * angle.sin() }
+  })
+
+  expect_agreement(line, 100.0, [0.0, 1e-9, 1e-8, 1e-7][rng.below(4)])
+}
+
 test "two bearings that round to the same turn are told apart" {
   coordinates = [
     (-0.3, -0.3),
