@@ -1,6 +1,8 @@
 // Upright rectangles, and quick tests that let a search pass over all that's in one.
 
 import ./geometry { Point, Segment }
+import ./limits { turn_tolerance }
+import ./strips { Strip }
 
 // `low` has the least x and y, and `high` has the greatest.
 pub data Bounds { low: Point, high: Point }
@@ -62,11 +64,12 @@ pub fn Bounds.may_meet(self, segment: Segment) -> Bool {
 pub type Cone { apex: Point, half_angle: F64, ahead: Point, from_left: Point, from_right: Point }
 
 // A cone is made this many degrees wider, so that rounding can't leave out a point on its edge.
-const cone_margin = 1e-6
+// A turn and a cone round by under 2.5e-13 degrees between them. The margin is no wider than that
+// needs, since a point in it is looked at and then refused, and all of a line could lie there.
+const cone_margin = turn_tolerance + 3e-13
 
 pub fn Cone.new(from: Point, apex: Point, max_turn: F64) -> Cone {
-  length = geometry.distance(from, apex)
-  (x, y) = ((apex.x - from.x) / length, (apex.y - from.y) / length)
+  Point { x, y } = apex.minus(from).unit()
   half_angle = max_turn + cone_margin
   (sin, cos) = (half_angle.to_radians().sin(), half_angle.to_radians().cos())
   Cone {
@@ -80,11 +83,19 @@ pub fn Cone.new(from: Point, apex: Point, max_turn: F64) -> Cone {
 
 // Returns false only if no point of the rectangle is in the cone.
 pub fn Cone.may_meet(self, bounds: Bounds) -> Bool {
-  if @half_angle >= 180.0 { return true }
-  is_past_left = @is_behind(bounds, @from_left)
-  is_past_right = @is_behind(bounds, @from_right)
-  if @half_angle > 90.0 { return not (is_past_left and is_past_right) }
-  not (is_past_left or is_past_right or @is_behind(bounds, @ahead))
+  not @misses(facing => @is_behind(bounds, facing))
+}
+
+// The same, for a strip.
+pub fn Cone.may_meet_strip(self, strip: Strip) -> Bool {
+  not @misses(facing => strip.is_behind(@apex, facing))
+}
+
+fn Cone.misses(self, is_behind: fn(Point) -> Bool) -> Bool {
+  if @half_angle >= 180.0 { return false }
+  (is_past_left, is_past_right) = (is_behind(@from_left), is_behind(@from_right))
+  if @half_angle > 90.0 { return is_past_left and is_past_right }
+  is_past_left or is_past_right or is_behind(@ahead)
 }
 
 // Whether all of the rectangle is behind someone who stands at the apex and faces this way.

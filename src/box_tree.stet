@@ -1,12 +1,13 @@
 // A set of rectangles, arranged so that a search looks at few of them. Each node splits its
 // rectangles in half by count, so the tree is balanced however they're spread.
 
-part crowds
+part crowds, point_tree
 
 import sorted
-import ./bounds { Bounds }
+import ./bounds { Bounds, Cone }
 import ./geometry { Point }
 import ./reach { Reach }
+import ./strips { Strip }
 
 const leaf_size = 8
 
@@ -295,53 +296,4 @@ fn BoxTree.gather_under(self, index: Int, from: Point, reach: Reach, edit ids: L
   // allow(may-not-terminate): the tree is balanced, so it's under 64 levels deep.
   @gather_under(index + 1, from, reach, edit ids)
   @gather_under(node.second_child, from, reach, edit ids)
-}
-
-// The nearest entries that a search has found so far, which are all `distance` away.
-type Nearest { from: Point, distance: F64, ids: List<Int> = [] }
-
-// Returns the nearest entry that `accepts` takes, and any that tie with it, in order of their ids.
-// It looks no farther than `reach`, and passes over the rectangles that fail `may_hold`.
-pub fn BoxTree.nearest(
-  self,
-  from: Point,
-  reach: F64,
-  may_hold: fn(Bounds) -> Bool,
-  accepts: fn(Int) -> Bool,
-) -> List<Int> {
-  var nearest = Nearest { from, distance: reach }
-  if not @nodes.is_empty() { @search_under(0, edit nearest, may_hold, accepts) }
-  nearest.ids.sort()
-  nearest.ids
-}
-
-fn BoxTree.search_under(
-  self,
-  index: Int,
-  edit nearest: Nearest,
-  may_hold: fn(Bounds) -> Bool,
-  accepts: fn(Int) -> Bool,
-) {
-  node = @nodes[index]
-  if not may_hold(node.bounds) { return }
-  if node.is_leaf() {
-    for entry in @entries[node.start..node.end] {
-      distance = entry.bounds.distance_to(nearest.from)
-      if distance <= nearest.distance and may_hold(entry.bounds) and accepts(entry.id) {
-        if distance < nearest.distance { nearest.ids.clear() }
-        nearest.distance = distance
-        nearest.ids.push(entry.id)
-      }
-    }
-
-    return
-  }
-
-  // The nearer child goes first, since what it finds often rules out the other.
-  first = (index + 1, @nodes[index + 1].bounds.distance_to(nearest.from))
-  second = (node.second_child, @nodes[node.second_child].bounds.distance_to(nearest.from))
-  for (child, distance) in if second.1 < first.1 { [second, first] } else { [first, second] } {
-    // allow(may-not-terminate): the tree is balanced, so it's under 64 levels deep.
-    if distance <= nearest.distance { @search_under(child, edit nearest, may_hold, accepts) }
-  }
 }

@@ -1,5 +1,5 @@
+import math { tau }
 import random
-import ./bounds { Cone }
 import ./geometry { Segment }
 import /tests/plain { Pixel }
 
@@ -20,13 +20,13 @@ fn scan(pixels: [Pixel], ids: [Int], from: Pixel) -> List<Int> {
 test "a search finds all the nearest points in reach" (seed: u32, count: u8, reach: u8) {
   var rng = random.new(seed)
   pixels = random_pixels(edit rng, count)
-  tree = tree_of(pixels.map(pixel => Bounds.around(pixel.point(), pixel.point())))
+  tree = PointTree(tree_of(pixels.map(pixel => Bounds.around(pixel.point(), pixel.point()))))
   for from in random_pixels(edit rng, 5) {
     wanted = List
       .filled_by(count, id => id)
       .filter(id => id % 3 != 0 and plain.squared_distance(from, pixels[id]) <= Int(reach).pow(2))
 
-    found = tree.nearest(from.point(), F64(reach), _ => true, id => id % 3 != 0)
+    found = tree.nearest(from.point(), F64(reach), none, id => id % 3 != 0)
     expect found == scan(pixels, wanted, from)
   }
 }
@@ -34,7 +34,7 @@ test "a search finds all the nearest points in reach" (seed: u32, count: u8, rea
 test "a cone hides no point that's within its turn" (seed: u32) {
   var rng = random.new(seed)
   pixels = random_pixels(edit rng, 150)
-  tree = tree_of(pixels.map(pixel => Bounds.around(pixel.point(), pixel.point())))
+  tree = PointTree(tree_of(pixels.map(pixel => Bounds.around(pixel.point(), pixel.point()))))
   apex = Pixel { x: 15, y: 15 }
   from = Pixel { x: 15 + rng.between(1, 3) * (2 * rng.below(2) - 1), y: rng.between(12, 18) }
   for max_turn in [0.0, 10.0, 45.0, 90.0, 135.0, 179.0, 180.0] {
@@ -44,9 +44,9 @@ test "a cone hides no point that's within its turn" (seed: u32) {
     })
 
     cone = Cone(from.point(), apex.point(), max_turn)
-    expect wanted.all(id => tree.any(bounds => cone.may_meet(bounds), each => each == id))
+    expect wanted.all(id => tree.boxes.any(bounds => cone.may_meet(bounds), each => each == id))
 
-    found = tree.nearest(apex.point(), 99.0, bounds => cone.may_meet(bounds), id => wanted.has(id))
+    found = tree.nearest(apex.point(), 99.0, cone, id => wanted.has(id))
     expect found == scan(pixels, wanted, apex)
   }
 }
@@ -81,5 +81,34 @@ test "a crowd is all the other points in reach" (seed: u32, count: u8) {
     expect tree.crowds(Reach { distance: F64(distance) }) == pixels.map(from => {
       pixels.count(other => plain.squared_distance(from, other) <= distance * distance) - 1
     })
+  }
+}
+
+test "a cone hides no point that's just on its edge, at any turn" (seed: u32) {
+  var rng = random.new(seed)
+  for _ in 0..500 {
+    points = List.filled_by(3, _ => Point { x: rng.float(), y: rng.float() })
+    cone = Cone(points[0], points[1], geometry.turn(points[0], points[1], points[2]) - 1e-9)
+    expect cone.may_meet(Bounds.around(points[2], points[2]))
+  }
+}
+
+test "a cone hides no point of a slanting line that's just on its edge" (seed: u32) {
+  var rng = random.new(seed)
+  scale = [1.0, 1e-320, 1e-295, 1e-150, 1e150, 1e297, 1e299][rng.below(7)]
+  (origin, angle) = ([0.0, 1e3, 5e6][rng.below(3)], tau * rng.float())
+  var points = List.filled_by(100, i => Point {
+    x: scale * (origin + F64(i) * angle.cos()),
+    y: scale * F64(i) * angle.sin(),
+  })
+
+  points.dedup()
+  tree = PointTree(tree_of(points.map(point => Bounds.around(point, point))))
+  apex = rng.between(1, 20)
+  from = points[[apex - 1, apex + 1][rng.below(2)]]
+  for id, point in points {
+    if id == apex { continue }
+    cone = Cone(from, points[apex], max(geometry.turn(from, points[apex], point) - 1e-9, 0.0))
+    expect tree.nearest(points[apex], F64.infinity(), cone, each => each == id) == [id]
   }
 }

@@ -33,6 +33,19 @@ pub fn length(dx: F64, dy: F64) -> F64 {
   if 1e-280 < square < 1e280 { square.sqrt() } else { dx.hypot(dy) }
 }
 
+// These four treat a point as the step to it from the origin.
+pub fn Point.minus(self, other: Point) -> Point { Point { x: @x - other.x, y: @y - other.y } }
+pub fn Point.dot(self, other: Point) -> F64 { @x * other.x + @y * other.y }
+pub fn Point.turned_left(self) -> Point { Point { x: -@y, y: @x } }
+
+pub fn Point.unit(self) -> Point {
+  // A tiny step is scaled up first, since its length would have few digits.
+  scale = max(@x.abs(), @y.abs())
+  (x, y) = (@x / scale, @y / scale)
+  size = length(x, y)
+  Point { x: x / size, y: y / size }
+}
+
 // Returns the direction from one point to another, from -180 to 180 degrees.
 pub fn bearing(from: Point, to: Point) -> F64 {
   // Adding zero turns -0.0 into 0.0, so that equal positions give the very same bearing.

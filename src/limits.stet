@@ -13,7 +13,7 @@ pub data Limits { max_gap: F64, max_turn_degrees: F64 = 60.0, merge_distance: F6
 pub fn Limits.longest_link(self) -> F64 { min(@max_gap, F64.max_value()) }
 
 // A turn may be this many degrees over, so that rounding doesn't break a hexagon at a limit of 60.
-const turn_tolerance = 1e-9
+pub const turn_tolerance = 1e-9
 
 pub fn Limits.allows_turn(self, degrees: F64) -> Bool {
   degrees <= @max_turn_degrees + turn_tolerance

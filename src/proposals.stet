@@ -2,7 +2,7 @@
 
 import ./agreement { Onward, Proposal, Rated }
 import ./bounds { Bounds, Cone }
-import ./box_tree { BoxTree, Entry }
+import ./box_tree { BoxTree, Entry, PointTree }
 import ./limits { Limits }
 import ./links { Links, Pair }
 
@@ -15,7 +15,7 @@ pub fn ranked(links: Links, tried: Set<Pair>) -> List<Rated> {
     if links.has_room(id) { entries.push(Entry { id, bounds: Bounds.around(dot, dot) }) }
   }
 
-  search = Search { links, tried, tree: BoxTree(entries) }
+  search = Search { links, tried, tree: PointTree(BoxTree(entries)) }
   proposals = tally(search.votes())
   var rated = agreement.rate(links, proposals)
   bypasses = search.bypasses(rated)
@@ -61,7 +61,7 @@ fn dead_ends(rated: [Rated]) -> List<DeadEnd> {
     .flat_map(ways => ways.filter(each => each.sides() == ways[0].sides()))
 }
 
-type Search { links: read Links, tried: read Set<Pair>, tree: BoxTree }
+type Search { links: read Links, tried: read Set<Pair>, tree: PointTree }
 
 fn Search.votes(self) -> List<Pair> {
   var votes = List<Pair>()
@@ -82,7 +82,7 @@ fn Search.choices_of(self, dot: Int) -> List<Int> {
 }
 
 fn Search.nearest_and_opposite(self, dot: Int) -> List<Int> {
-  nearest = @nearest(dot, _ => true, _ => true)
+  nearest = @nearest(dot, none, _ => true)
   first = nearest.first() else return []
 
   var choices = nearest + @nearest_ahead(first, dot, @opposite_side(), _ => true)
@@ -128,20 +128,11 @@ fn Search.nearest_ahead(
   accepts: fn(Int) -> Bool,
 ) -> List<Int> {
   cone = Cone(@links.dots[from], @links.dots[dot], limits.max_turn_degrees)
-  @nearest(
-    dot,
-    bounds => cone.may_meet(bounds),
-    other => accepts(other) and limits.allows_turn(@links.turn(from, dot, other)),
-  )
+  @nearest(dot, cone, other => accepts(other) and limits.allows_turn(@links.turn(from, dot, other)))
 }
 
-fn Search.nearest(
-  self,
-  dot: Int,
-  may_hold: fn(Bounds) -> Bool,
-  accepts: fn(Int) -> Bool,
-) -> List<Int> {
-  @tree.nearest(@links.dots[dot], @links.limits.longest_link(), may_hold, other => {
+fn Search.nearest(self, dot: Int, cone: Cone?, accepts: fn(Int) -> Bool) -> List<Int> {
+  @tree.nearest(@links.dots[dot], @links.limits.longest_link(), cone, other => {
     other != dot
       and accepts(other)
       and @links.fits_both_ends(dot, other)

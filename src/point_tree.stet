@@ -1,0 +1,84 @@
+// A tree whose entries are points, and don't grow. Each node has a strip as well as a rectangle.
+
+part of box_tree
+
+// `strips` is in the order of the nodes.
+pub type PointTree { pub readonly boxes: BoxTree, strips: List<Strip> }
+
+pub fn PointTree.new(take boxes: BoxTree) -> PointTree {
+  var strips = boxes.nodes.map(node => Strip.at(node.bounds.low)), parts = List<Strip>()
+
+  // A node's children come after it.
+  for index, node in reverse boxes.nodes {
+    parts.clear()
+    if node.is_leaf() {
+      for entry in boxes.entries[node.start..node.end] { parts.push(Strip.at(entry.bounds.low)) }
+    } else {
+      parts.extend([strips[index + 1], strips[node.second_child]])
+    }
+
+    strips[index] = Strip.around(node.bounds, parts)
+  }
+
+  PointTree { boxes, strips }
+}
+
+// The nearest entries that a search has found so far, which are all `distance` away.
+type Nearest { from: Point, distance: F64, ids: List<Int> = [] }
+
+// Returns the nearest entry that `accepts` takes, and any that tie with it, in order of their ids.
+// It looks no farther than `reach`, and passes over what's outside the cone, if there is one.
+pub fn PointTree.nearest(
+  self,
+  from: Point,
+  reach: F64,
+  cone: Cone?,
+  accepts: fn(Int) -> Bool,
+) -> List<Int> {
+  var nearest = Nearest { from, distance: reach }
+  if not @boxes.nodes.is_empty() { @search_under(0, edit nearest, cone, accepts) }
+  nearest.ids.sort()
+  nearest.ids
+}
+
+fn PointTree.search_under(
+  self,
+  index: Int,
+  edit nearest: Nearest,
+  cone: Cone?,
+  accepts: fn(Int) -> Bool,
+) {
+  nodes = @boxes.nodes
+  node = nodes[index]
+  if node.is_leaf() {
+    for entry in @boxes.entries[node.start..node.end] {
+      distance = entry.bounds.distance_to(nearest.from)
+      if distance <= nearest.distance
+          and (cone?.may_meet(entry.bounds) else true)
+          and accepts(entry.id) {
+        if distance < nearest.distance { nearest.ids.clear() }
+        nearest.distance = distance
+        nearest.ids.push(entry.id)
+      }
+    }
+
+    return
+  }
+
+  // The nearer child goes first, since what it finds often rules out the other.
+  first = (index + 1, nodes[index + 1].bounds.distance_to(nearest.from))
+  second = (node.second_child, nodes[node.second_child].bounds.distance_to(nearest.from))
+  for (child, distance) in if second.1 < first.1 { [second, first] } else { [first, second] } {
+    if distance > nearest.distance { continue }
+
+    // Most nodes on the way down are around the apex, and needn't be tried against the cone.
+    if distance > 0.0 and cone is some(ahead) and @is_outside(child, ahead) { continue }
+
+    // allow(may-not-terminate): the tree is balanced, so it's under 64 levels deep.
+    @search_under(child, edit nearest, cone, accepts)
+  }
+}
+
+fn PointTree.is_outside(self, index: Int, cone: Cone) -> Bool {
+  not (cone.may_meet(@boxes.nodes[index].bounds) and cone.may_meet_strip(@strips[index]))
+}
