@@ -53,8 +53,19 @@ fn run_drawn_lines(edit rng: random.Rng) {
   }
 }
 
+fn run_facing_strokes() {
+  (count, h) = (160_000, 0.5.sqrt())
+  first = List.filled_by(count, i => Point { x: 5e-11 * F64(i), y: 5e-11 * F64(i) })
+  second = first.map(point => Point { x: point.x + h, y: point.y - h })
+  limits = Limits { max_gap: 3.0, merge_distance: 1.0 }
+  run("two strokes, the merge distance apart", first + second, limits, curves => {
+    curves.chains == [[215, count + 429]] and curves.merged.size == 319_998
+  })
+}
+
 fn main() {
   var rng = random.new(Env.args().first()?.to_int() else 1)
   run_map_line()
   run_drawn_lines(edit rng)
+  run_facing_strokes()
 }
