@@ -63,9 +63,35 @@ fn run_facing_strokes() {
   })
 }
 
+// Pairs of strokes, straight or bent, of any slope and size. They're the merge distance apart or
+// nearly, so each point is close to few of the other stroke's, or none.
+fn run_drawn_strokes(edit rng: random.Rng) {
+  for spacing in [1e-10, 1e-8] {
+    for apart in [1.0, 1.0 - 1e-12, 1.0 + 1e-12] {
+      for bend in [0.0, 0.3] {
+        (angle, scale) = (tau * rng.float(), 10.0.powi(rng.between(-200, 200)))
+        points = List.filled_by(240_000, i => {
+          (along, side) = (spacing * F64(i / 2), apart * F64(i % 2))
+          (x, y) =
+            (along * (1.0 + bend * side), side - 0.5 * bend * along * along * (1.0 + bend * side))
+          Point {
+            x: scale * (x * angle.cos() - y * angle.sin()),
+            y: scale * (x * angle.sin() + y * angle.cos()),
+          }
+        })
+
+        name = "two strokes {apart} apart, with spacing {spacing} and bend {bend}"
+        limits = Limits { max_gap: 3.0 * scale, merge_distance: scale }
+        run(name, points, limits, curves => curves.chains.map(chain => chain.size) == [2])
+      }
+    }
+  }
+}
+
 fn main() {
   var rng = random.new(Env.args().first()?.to_int() else 1)
   run_map_line()
   run_drawn_lines(edit rng)
   run_facing_strokes()
+  run_drawn_strokes(edit rng)
 }

@@ -112,3 +112,25 @@ test "a cone hides no point of a slanting line that's just on its edge" (seed: u
     expect tree.nearest(points[apex], F64.infinity(), cone, each => each == id) == [id]
   }
 }
+
+// Here only the last digit of a distance says whether two points are close.
+test "a crowd is right on two slanting strokes that are just the reach apart" (seed: u32) {
+  var rng = random.new(seed)
+  scale = [1.0, 0.1, 1e-310, 1e-295, 1e-140, 1e140, 1e299, 1e307][rng.below(8)]
+  (angle, spacing) = (tau * rng.float(), 10.0.powi(rng.between(-12, -2)))
+  apart = 1.0 + [0.0, 3e-16, -3e-16, 3e-15, -3e-15, -(20.0 * spacing).powi(2)][rng.below(6)]
+  (origin, tilt) = ([0.0, 5.0][rng.below(2)], [0.0, spacing][rng.below(2)])
+  points = List.filled_by(200, i => {
+    along = spacing * (F64(i) + rng.float())
+    aside = F64(i % 2) * (apart + tilt * along)
+    Point {
+      x: scale * (origin + along * angle.cos() - aside * angle.sin()),
+      y: scale * (along * angle.sin() + aside * angle.cos()),
+    }
+  })
+
+  tree = tree_of(points.map(point => Bounds.around(point, point)))
+  expect tree.crowds(Reach { distance: scale }) == points.map(from => {
+    points.count(other => geometry.distance(from, other) <= scale) - 1
+  })
+}
