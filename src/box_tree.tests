@@ -11,6 +11,10 @@ fn tree_of(boxes: [Bounds]) -> BoxTree {
   BoxTree(List.filled_by(boxes.size, id => Entry { id, bounds: boxes[id] }))
 }
 
+fn point_tree_of(points: [Point]) -> PointTree {
+  PointTree(tree_of(points.map(point => Bounds.around(point, point))))
+}
+
 // Returns those of `ids` that are nearest to `from`, by trying them all.
 fn scan(pixels: [Pixel], ids: [Int], from: Pixel) -> List<Int> {
   least = ids.map(id => plain.squared_distance(from, pixels[id])).min()
@@ -20,7 +24,7 @@ fn scan(pixels: [Pixel], ids: [Int], from: Pixel) -> List<Int> {
 test "a search finds all the nearest points in reach" (seed: u32, count: u8, reach: u8) {
   var rng = random.new(seed)
   pixels = random_pixels(edit rng, count)
-  tree = PointTree(tree_of(pixels.map(pixel => Bounds.around(pixel.point(), pixel.point()))))
+  tree = point_tree_of(pixels.map(pixel => pixel.point()))
   for from in random_pixels(edit rng, 5) {
     wanted = List
       .filled_by(count, id => id)
@@ -34,7 +38,7 @@ test "a search finds all the nearest points in reach" (seed: u32, count: u8, rea
 test "a cone hides no point that's within its turn" (seed: u32) {
   var rng = random.new(seed)
   pixels = random_pixels(edit rng, 150)
-  tree = PointTree(tree_of(pixels.map(pixel => Bounds.around(pixel.point(), pixel.point()))))
+  tree = point_tree_of(pixels.map(pixel => pixel.point()))
   apex = Pixel { x: 15, y: 15 }
   from = Pixel { x: 15 + rng.between(1, 3) * (2 * rng.below(2) - 1), y: rng.between(12, 18) }
   for max_turn in [0.0, 10.0, 45.0, 90.0, 135.0, 179.0, 180.0] {
@@ -76,7 +80,7 @@ test "a search along a segment finds each one that it crosses" (seed: u32) {
 test "a crowd is all the other points in reach" (seed: u32, count: u8) {
   var rng = random.new(seed)
   pixels = random_pixels(edit rng, count)
-  tree = tree_of(pixels.map(pixel => Bounds.around(pixel.point(), pixel.point())))
+  tree = point_tree_of(pixels.map(pixel => pixel.point()))
   for distance in [0, 1, 5, rng.below(45)] {
     expect tree.crowds(Reach { distance: F64(distance) }) == pixels.map(from => {
       pixels.count(other => plain.squared_distance(from, other) <= distance * distance) - 1
@@ -103,7 +107,7 @@ test "a cone hides no point of a slanting line that's just on its edge" (seed: u
   })
 
   points.dedup()
-  tree = PointTree(tree_of(points.map(point => Bounds.around(point, point))))
+  tree = point_tree_of(points)
   apex = rng.between(1, 20)
   from = points[[apex - 1, apex + 1][rng.below(2)]]
   for id, point in points {
@@ -129,7 +133,7 @@ test "a crowd is right on two slanting strokes that are just the reach apart" (s
     }
   })
 
-  tree = tree_of(points.map(point => Bounds.around(point, point)))
+  tree = point_tree_of(points)
   expect tree.crowds(Reach { distance: scale }) == points.map(from => {
     points.count(other => geometry.distance(from, other) <= scale) - 1
   })

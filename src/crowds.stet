@@ -3,14 +3,14 @@
 
 part of box_tree
 
-// Returns how many other entries are close to each one, by its id. The entries have to be points,
-// with ids that count up from 0.
-pub fn BoxTree.crowds(self, reach: Reach) -> List<Int> {
-  var tally = Tally { changes: List.filled(@entries.size + 1, 0) }
-  if not @nodes.is_empty() { @count_inside(0, reach, edit tally) }
+// Returns how many other entries are close to each one, by its id. The ids have to count up from
+// 0.
+pub fn PointTree.crowds(self, reach: Reach) -> List<Int> {
+  var tally = Tally { changes: List.filled(@boxes.entries.size + 1, 0) }
+  if not @boxes.nodes.is_empty() { @count_inside(0, reach, edit tally) }
 
-  var crowds = List.filled(@entries.size, 0), crowd = 0
-  for slot, entry in @entries {
+  var crowds = List.filled(@boxes.entries.size, 0), crowd = 0
+  for slot, entry in @boxes.entries {
     crowd += tally.changes[slot]
     crowds[entry.id] = crowd
   }
@@ -31,13 +31,13 @@ fn Tally.add(edit self, a: Node, b: Node) {
 }
 
 // A leaf that holds just this entry.
-fn BoxTree.leaf_of(self, slot: Size) -> Node {
-  Node { bounds: @entries[slot].bounds, start: slot, end: slot + 1 }
+fn PointTree.leaf_of(self, slot: Size) -> Node {
+  Node { bounds: @boxes.entries[slot].bounds, start: slot, end: slot + 1 }
 }
 
 // Counts the close pairs that have both entries in one node.
-fn BoxTree.count_inside(self, index: Int, reach: Reach, edit tally: Tally) {
-  node = @nodes[index]
+fn PointTree.count_inside(self, index: Int, reach: Reach, edit tally: Tally) {
+  node = @boxes.nodes[index]
   if node.is_leaf() {
     for slot in node.start..node.end {
       for other in node.start..slot { @count_pair(slot, other, reach, edit tally) }
@@ -52,14 +52,22 @@ fn BoxTree.count_inside(self, index: Int, reach: Reach, edit tally: Tally) {
 }
 
 // Counts the close pairs that have an entry in each of two nodes.
-fn BoxTree.count_between(self, a: Int, b: Int, reach: Reach, edit tally: Tally) {
-  (first, second) = (@nodes[a], @nodes[b])
+fn PointTree.count_between(self, a: Int, b: Int, reach: Reach, edit tally: Tally) {
+  (first, second) = (@boxes.nodes[a], @boxes.nodes[b])
   if reach.spans_none(first.bounds, second.bounds) { return }
   if reach.spans_all(first.bounds, second.bounds) { return tally.add(first, second) }
 
+  // Two slanting strokes may be wholly in or out of reach, though their rectangles aren't.
+  (one, other) = (@strips[a], @strips[b])
+  if 8.0 * (one.radius + other.radius) < max(first.bounds.extent(), second.bounds.extent()) {
+    distances = one.distances_to(other)
+    if distances.least > reach.distance { return }
+    if distances.most <= reach.distance { return tally.add(first, second) }
+  }
+
   // Splitting the larger one keeps a tight cluster whole, whatever lies around it.
   (larger, smaller) = if first.bounds.extent() > second.bounds.extent() { (a, b) } else { (b, a) }
-  node = @nodes[larger]
+  node = @boxes.nodes[larger]
   if node.is_leaf() {
     for slot in node.start..node.end { @count_around(slot, smaller, reach, edit tally) }
     return
@@ -70,8 +78,8 @@ fn BoxTree.count_between(self, a: Int, b: Int, reach: Reach, edit tally: Tally) 
 }
 
 // Counts the close pairs of one entry with those of a node that doesn't hold it.
-fn BoxTree.count_around(self, slot: Size, index: Int, reach: Reach, edit tally: Tally) {
-  (single, node) = (@leaf_of(slot), @nodes[index])
+fn PointTree.count_around(self, slot: Size, index: Int, reach: Reach, edit tally: Tally) {
+  (single, node) = (@leaf_of(slot), @boxes.nodes[index])
   if reach.spans_none(single.bounds, node.bounds) { return }
   if reach.spans_all(single.bounds, node.bounds) { return tally.add(single, node) }
   if node.is_leaf() {
@@ -83,7 +91,7 @@ fn BoxTree.count_around(self, slot: Size, index: Int, reach: Reach, edit tally: 
   for child in [index + 1, node.second_child] { @count_around(slot, child, reach, edit tally) }
 }
 
-fn BoxTree.count_pair(self, slot: Size, other: Size, reach: Reach, edit tally: Tally) {
+fn PointTree.count_pair(self, slot: Size, other: Size, reach: Reach, edit tally: Tally) {
   (a, b) = (@leaf_of(slot), @leaf_of(other))
   if reach.spans(a.bounds.low, b.bounds.low) { tally.add(a, b) }
 }

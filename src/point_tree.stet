@@ -6,6 +6,8 @@ part of box_tree
 pub type PointTree { pub readonly boxes: BoxTree, strips: List<Strip> }
 
 pub fn PointTree.new(take boxes: BoxTree) -> PointTree {
+  claim identical(result.boxes, boxes)
+
   var strips = boxes.nodes.map(node => Strip.at(node.bounds.low)), parts = List<Strip>()
 
   // A node's children come after it.

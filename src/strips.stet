@@ -42,3 +42,22 @@ pub fn Strip.is_behind(self, from: Point, facing: Point) -> Bool {
   lead = facing.dot(@start.minus(from)) + max(facing.dot(@step), 0.0) + @radius
   lead < 0.0 and lead.is_finite()
 }
+
+// No point of one strip is nearer than `least` to a point of the other, or farther than `most`,
+// even as `geometry.distance` rounds it. Either may be NaN, which says nothing.
+pub data Distances { least: F64, most: F64 }
+
+pub fn Strip.distances_to(self, other: Strip) -> Distances {
+  // This goes by the line from one's middle to the other's.
+  (starts, steps) = (other.start.minus(@start), other.step.minus(@step))
+  between = Point { x: starts.x + 0.5 * steps.x, y: starts.y + 0.5 * steps.y }
+  length = geometry.length(between.x, between.y)
+  ahead = between.unit()
+  aside = ahead.turned_left()
+  depth = 0.5 * (ahead.dot(@step).abs() + ahead.dot(other.step).abs())
+  width = 0.5 * (aside.dot(@step).abs() + aside.dot(other.step).abs())
+
+  // These sums and a distance round by at most 13 parts in 2^53 between them.
+  slack = @radius + other.radius + 2e-15 * length + 1e-300
+  Distances { least: length - depth - slack, most: geometry.length(length + depth, width) + slack }
+}
