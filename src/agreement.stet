@@ -50,7 +50,7 @@ fn spokes_of(links: Links, proposals: [Proposal]) -> List<Spoke> {
   var spokes = List<Spoke>()
   for proposal, each in proposals {
     for (dot, other) in [(each.pair.low, each.pair.high), (each.pair.high, each.pair.low)] {
-      bearing = geometry.bearing(links.dots[dot], links.dots[other])
+      bearing = links.bearing(dot, other)
       spokes.push(Spoke { dot, other, bearing, proposal })
     }
   }

@@ -102,6 +102,8 @@ pub fn Links.length(self, pair: Pair) -> F64 {
   geometry.distance(@dots[pair.low], @dots[pair.high])
 }
 
+pub fn Links.bearing(self, from: Int, to: Int) -> F64 { geometry.bearing(@dots[from], @dots[to]) }
+
 pub fn Links.turn(self, from: Int, at: Int, to: Int) -> F64 {
   geometry.turn(@dots[from], @dots[at], @dots[to])
 }

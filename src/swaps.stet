@@ -7,24 +7,32 @@ import ./geometry
 import ./links { Links, Pair }
 import ./reach { Reach }
 
-// A dot where a curve turns, between its links to `before` and `after`. A new link may be as long
-// as the greater `reach` of its two ends.
-data Bend { before: Int, dot: Int, after: Int, turn: F64, reach: F64 }
+// A dot where a curve turns, with the dots that it's linked to and their bearings from it. A new
+// link may be as long as the greater `reach` of its two ends.
+data Bend { dot: Int, before: Int, after: Int, to_before: F64, to_after: F64, reach: F64 }
+
+fn Bend.turn(self) -> F64 { geometry.turn_between(@to_before, @to_after) }
 
 // No new link could be straighter than straight on, so that isn't a bend, and nor is a chain's end.
 fn bend_at(links: Links, dot: Int) -> Bend? {
   :two(before, after) = links.neighbors[dot] else return none
-  turn = links.turn(before, dot, after)
-  if turn == 0.0 { return none }
-
   longest = max(links.length(Pair(before, dot)), links.length(Pair(dot, after)))
-  Bend { before, dot, after, turn, reach: min(2.0 * longest, links.limits.longest_link()) }
+  bend = Bend {
+    dot,
+    before,
+    after,
+    to_before: links.bearing(dot, before),
+    to_after: links.bearing(dot, after),
+    reach: min(2.0 * longest, links.limits.longest_link()),
+  }
+
+  if bend.turn() > 0.0 { bend } else { none }
 }
 
-// Whether the curve would turn less here if its link to `partner` went to `rival` instead.
-fn Bend.prefers(self, links: Links, partner: Int, rival: Int) -> Bool {
-  back = if partner == @after { @before } else { @after }
-  links.turn(back, @dot, rival) < @turn
+// Whether the curve would turn less here if its link to `partner` left on this bearing instead.
+fn Bend.prefers(self, partner: Int, bearing: F64) -> Bool {
+  back = if partner == @after { @to_before } else { @to_after }
+  geometry.turn_between(back, bearing) < @turn()
 }
 
 // Returns the new links of every such swap, some of them more than once.
@@ -59,17 +67,21 @@ type Search { links: read Links, bends: [Bend?], tree: BoxTree }
 
 fn Search.bend(self, dot: Int) -> Bend { @bends[dot] else panic("the tree holds only bends") }
 
-// Visits the bends in this one's reach that may be straighter ahead, whichever way the curve runs.
-// So a new link is found from its end that has the greater reach.
+// Visits the bends in this one's reach that a new link might join it to, straightening both. So
+// each new link is found from its end that has the greater reach.
 fn Search.visit_rivals(self, bend: Bend, visit: fn(Bend)) {
   at = @links.dots[bend.dot]
   reach = Reach { distance: bend.reach }
-  onward = Cone(@links.dots[bend.before], at, bend.turn)
-  backward = Cone(@links.dots[bend.after], at, bend.turn)
+  onward = Cone(@links.dots[bend.before], at, bend.turn())
+  backward = Cone(@links.dots[bend.after], at, bend.turn())
   @tree.visit(
     bounds => reach.may_span(at, bounds) and (onward.may_meet(bounds) or backward.may_meet(bounds)),
     dot => {
-      if dot != bend.dot and dot != bend.before and dot != bend.after { visit(@bend(dot)) }
+      if dot == bend.dot or dot == bend.before or dot == bend.after { return }
+      (rival, bearing) = (@bend(dot), @links.bearing(dot, bend.dot))
+      if rival.prefers(rival.before, bearing) or rival.prefers(rival.after, bearing) {
+        visit(rival)
+      }
     },
   )
 }
@@ -88,6 +100,6 @@ fn Search.is_doubtful(self, a: Int, b: Int, c: Int, d: Int) -> Bool {
 fn Search.would_do(self, a: Int, b: Int, c: Int, d: Int) -> Bool {
   (some(first), some(second)) = (@bends[a], @bends[c]) else return false
   @links.length(Pair(a, c)) <= max(first.reach, second.reach)
-    and first.prefers(@links, b, c)
-    and second.prefers(@links, d, a)
+    and first.prefers(b, @links.bearing(a, c))
+    and second.prefers(d, @links.bearing(c, a))
 }
