@@ -1,0 +1,56 @@
+// Follows README.md's advice on thick outlines, and expects them back whole.
+
+import dots { Curves, Limits, Point }
+
+fn at(x: F64, y: F64) -> Point { Point { x, y } }
+
+// The least merge distance that README.md advises, and the gap limit that goes with it.
+fn advised(thickness: F64, spacing: F64 = 1.0) -> Limits {
+  merge_distance = 1.5 * thickness
+  Limits { merge_distance, max_gap: max(3.0 * merge_distance, 3.0 * spacing) }
+}
+
+fn join(points: [Point], limits: Limits, pins: [Point] = []) -> Curves<Point> {
+  dots.join(points, point => point, limits, pins)
+}
+
+fn scanned_twice() -> List<Point> { List.filled_by(120, i => at(F64(i / 2), F64(2 * (i % 2)))) }
+
+test "a stroke that's scanned twice is one chain at the advised limits" {
+  curves = join(scanned_twice(), advised(2.0))
+  zigzag = List.filled_by(15, i => at(F64(4 * i), F64(2 - 2 * (i % 2))))
+  expect curves == Curves { chains: [zigzag], merged: curves.merged }
+}
+
+test "it stays two strands at 1.5 times the distance between the scans" {
+  curves = join(scanned_twice(), Limits { merge_distance: 3.0, max_gap: 9.0 })
+  expect curves.chains.map(chain => chain.size) == [10, 10]
+}
+
+fn corners() -> List<Point> {
+  [at(0.0, 0.0), at(16.0, 11.0), at(5.0, 27.0), at(-11.0, 16.0)]
+}
+
+// The whole points that are within 1 of the border of the square with those corners.
+fn thick_square() -> List<Point> {
+  side = 16.0.hypot(11.0)
+  List.filled_by(31 * 31, i => at(F64(i / 31 - 13), F64(i % 31 - 2))).filter(point => {
+    // How far the point is outside the square, along each of its two directions.
+    across = ((16.0 * point.x + 11.0 * point.y) / side - side / 2.0).abs() - side / 2.0
+    up = ((16.0 * point.y - 11.0 * point.x) / side - side / 2.0).abs() - side / 2.0
+    max(across, up) >= -1.0 and max(across, 0.0).hypot(max(up, 0.0)) <= 1.0 + 1e-9
+  })
+}
+
+test "a thick square keeps its pinned corners at the advised limits" {
+  curves = join(thick_square(), Limits { ..advised(2.0), max_turn_degrees: 120.0 }, corners())
+  expect thick_square().size == 156
+  expect curves == Curves { loops: curves.loops, merged: curves.merged }
+  expect curves.loops.map(ring => ring.size) == [16]
+    and corners().all(each => curves.loops[0].has(each))
+}
+
+test "a pinned corner falls off at 1.5 times the thickness" {
+  limits = Limits { merge_distance: 3.0, max_gap: 9.0, max_turn_degrees: 120.0 }
+  expect join(thick_square(), limits, corners()).strays == [at(0.0, 0.0)]
+}
