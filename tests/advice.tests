@@ -1,10 +1,13 @@
 // Follows README.md's advice on thick outlines, and expects them back whole.
 
 import dots { Curves, Limits, Point }
+import math { tau }
+import random
 
 fn at(x: F64, y: F64) -> Point { Point { x, y } }
 
-// The least merge distance that README.md advises, and the gap limit that goes with it.
+// The least merge distance that README.md advises, and the gap limit that goes with it. `spacing`
+// is the widest between two samples.
 fn advised(thickness: F64, spacing: F64 = 1.0) -> Limits {
   merge_distance = 1.5 * thickness
   Limits { merge_distance, max_gap: max(3.0 * merge_distance, 3.0 * spacing) }
@@ -25,6 +28,53 @@ test "a stroke that's scanned twice is one chain at the advised limits" {
 test "it stays two strands at 1.5 times the distance between the scans" {
   curves = join(scanned_twice(), Limits { merge_distance: 3.0, max_gap: 9.0 })
   expect curves.chains.map(chain => chain.size) == [10, 10]
+}
+
+// Draws two scans of `count` samples each, which are 1 apart give or take a half. x is the way
+// along, and y is 0 for one scan and `apart` for the other.
+fn draw_scans(edit rng: random.Rng, count: Size, apart: F64) -> List<Point> {
+  (offset, jitter) = ([0.0, rng.float()][rng.below(2)], [0.0, 0.5][rng.below(2)])
+  List.filled_by(2 * count, i => {
+    scan = F64(i % 2)
+    at(F64(i / 2) + offset * scan + jitter * rng.float(), apart * scan)
+  })
+}
+
+test "any straight double scan is one chain, at the advised limits or more" (seed: u32) {
+  var rng = random.new(seed)
+  (apart, angle) = (0.2 + 4.0 * rng.float(), [0.0, tau * rng.float()][rng.below(2)])
+  count = rng.between(40, 100)
+  points = draw_scans(edit rng, count, apart).map(
+    point => at(
+      point.x * angle.cos() - point.y * angle.sin(),
+      point.x * angle.sin() + point.y * angle.cos(),
+    )
+  )
+
+  for more in [1.0, 1.0 + rng.float()] {
+    curves = join(points, advised(more * apart, 1.5))
+    expect curves.chains.size == 1
+    expect curves == Curves { chains: curves.chains, merged: curves.merged }
+  }
+}
+
+test "a ring that's scanned twice is one loop at 2.5 times the distance between the scans" (
+  seed: u32,
+) {
+  var rng = random.new(seed)
+  apart = 0.2 + 2.0 * rng.float()
+  limits = Limits { merge_distance: 2.5 * apart, max_gap: max(7.5 * apart, 4.5) }
+  count = (tau * 10.0 * max(limits.merge_distance, 1.0)).to_int_clamped(1, 999) + rng.below(100)
+  radius = F64(count) / tau
+  points = draw_scans(edit rng, count, apart).map(
+    point => at(
+      (radius + point.y) * (point.x / radius).cos(),
+      (radius + point.y) * (point.x / radius).sin(),
+    )
+  )
+
+  curves = join(points, limits)
+  expect curves.loops.size == 1 and curves == Curves { loops: curves.loops, merged: curves.merged }
 }
 
 fn corners() -> List<Point> {
