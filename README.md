@@ -38,11 +38,11 @@ An outline that's several points thick, or was scanned twice, comes back in piec
 import local/dots
 
 fn main() {
-  // A ring that's two pixels thick.
+  // A ring that's two pixels thick, so the merge distance is 4.
   square = List.filled_by(83 * 83, i => dots.Point { x: F64(i / 83 - 41), y: F64(i % 83 - 41) })
   pixels = square.filter(pixel => 39.0 <= pixel.x.hypot(pixel.y) <= 41.0)
 
-  curves = dots.join(pixels, pixel => pixel, dots.Limits { max_gap: 8.0, merge_distance: 3.0 })
+  curves = dots.join(pixels, pixel => pixel, dots.Limits { max_gap: 12.0, merge_distance: 4.0 })
 
   Console.print("{pixels.size} pixels, {curves.chains.size} chains, {curves.strays.size} strays")
   for ring in curves.loops { Console.print("a loop of {ring.size}") }
@@ -54,17 +54,19 @@ fn main() {
 ```
 ```text
 496 pixels, 0 chains, 0 strays
-a loop of 64
-432 merged, such as:
--41,0 into -40,-2
--40,-9 into -39,-9
+a loop of 50
+446 merged, such as:
+-41,0 into -40,2
+-40,-9 into -39,-8
 ```
 
 The points with the most others within the merge distance are taken first, since those lie along the middle. Each is kept unless it's that close to one that's already kept. The curves are just those that the kept points would give alone, and no point is moved.
 
-Start with a merge distance of 1.5 to 2 times the outline's thickness, or the distance between two scans of it. Keep it below the distance between strands, and well below the radius of the tightest bend.
-- **Kept points are farther apart, so they need a wider gap limit.** They can be twice the merge distance apart, plus the spacing of the samples. Three times the merge distance is a good start, or your usual limit if that's more. With a gap limit at or under the merge distance, nothing is linked.
-- **Strands that are close become one** where they come within the merge distance of each other, and no junction need mark that.
+Start with a merge distance of twice the outline's thickness or more. If it was scanned twice, its thickness is the distance between the scans. Keep the merge distance below the distance between separate strands, and well below the radius of the tightest bend.
+- **Below twice the thickness, an outline often stays in pieces.** The kept points zigzag from edge to edge, more sharply than the default turn limit allows. So a double scan can come back as two strands side by side, with junctions along them, and a pinned corner can be a stray.
+- **A bend adds to that zigzag,** so a curved outline may need more. Try 2.5 times its thickness.
+- **Kept points are farther apart, so they need a wider gap limit.** They can be twice the merge distance apart, plus the spacing of the samples. Three times the merge distance is a good start, or three times the widest spacing if that's more. With a gap limit at or under the merge distance, nothing is linked.
+- **Separate strands may become one** where they come within the merge distance of each other, and no junction need mark that. They may also stay apart, or break into pieces.
 - **Ends and corners can be cut short** by up to the merge distance, since their points may be merged, unless you pin them. A stroke that is shorter than that becomes one point.
 
 ## Pins
@@ -92,7 +94,7 @@ fn main() {
 0 4 8 12 16 20
 ```
 
-- **Pin a thick outline's corner along its middle,** since the outermost point makes a sharper turn. Even then the turn can be well past 90 degrees at a square corner, since the points that are kept beside it may be off the middle. Try a turn limit of 120.
+- **Pin a thick outline's corner along its middle,** since the outermost point makes a sharper turn. Even then the turn can be well past 90 degrees at a square corner, since the points that are kept beside it may be off the middle. Try a turn limit of 120, with a merge distance of twice the thickness or more. A corner can still be a stray, so check the strays and junctions.
 - **Two pinned points within the merge distance of each other aren't both kept,** since no two kept points are that close. The pinned points are thinned out among themselves first, in the usual order, and any that's left out is listed in `merged`. To keep both, use a merge distance that's less than the distance between them.
 - **A pin affects only the merging.** It adds no point and forces no link, so a pinned point may be a stray. It wins no tie to be a keeper.
 - **A pin that matches no point is ignored,** even if it misses by a rounding error, or isn't finite. So work a pin out just as you do its point's position. Giving a pin twice is the same as giving it once.
@@ -165,6 +167,7 @@ The drawn tests use whole numbers, and also coordinates that round, such as tent
 - The formulas above. The tests check every link and every pair of links with arithmetic of their own, which is exact for crossings, and lets a length round in its last digits.
 - The right links are chosen, and each refused one is marked at the right ends for the right reason, as is each crossing that meets the rule above. The tests recover known shapes, expect the same links when a scatter is turned or mirrored, and compare the package with a plain version that tries every pair of points and every pair of links.
 - The right points are kept, each keeper is the nearest, and the curves are those that the kept points give alone. The tests compare the package with a plain version that tries every pair, with pins and without.
+- The advice on the merge distance. Drawn double scans of a straight stroke come back whole at twice the thickness or more, and those of a wide ring at 2.5 times.
 - A pin that's repeated or matches no point changes nothing.
 - Each list in the result is in order, each curve starts and runs as described above, and a shuffle leaves the positions of the duplicates the same.
 - Which `InvalidInput` a call fails with, and that `position` is called once for each point.

@@ -9,7 +9,7 @@ fn at(x: F64, y: F64) -> Point { Point { x, y } }
 // The least merge distance that README.md advises, and the gap limit that goes with it. `spacing`
 // is the widest between two samples.
 fn advised(thickness: F64, spacing: F64 = 1.0) -> Limits {
-  merge_distance = 1.5 * thickness
+  merge_distance = 2.0 * thickness
   Limits { merge_distance, max_gap: max(3.0 * merge_distance, 3.0 * spacing) }
 }
 
