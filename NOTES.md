@@ -24,7 +24,7 @@
 - A pin affects only the merging. It adds no point and forces no link, so a pinned point may be a stray.
 - A merged point's keeper is the nearest of all the kept points, whenever that one was kept. A tie goes to the smaller x, and then the smaller y. Being pinned wins no tie.
 - The chains, loops, strays and junctions are those that the kept points would give alone. No point is moved.
-- It needn't be fast with a gap limit far above the spacing, on the inputs that README.md lists. A dense blob mustn't stall the merging, and merging a million points along outlines takes no longer than joining them unmerged. A million points with 10,000 pins take about as long as with none.
+- It needn't be fast on the inputs that README.md lists as slow, and no `Limits` protect against them. Apart from those, one straight line mustn't stall the linking at any turn limit, and neither a dense blob nor two strokes at just the merge distance may stall the merging. Merging a million points along outlines, each close to several others, takes no longer than joining them unmerged. A million points with 10,000 pins take about as long as with none.
 - A link that had no rival isn't doubtful, unless it meets README.md's rule for crossings. So two close strands whose samples alternate can come back as one zigzag, and at a turn limit of 180 a nearly straight stroke can close into a thin loop, both with no junction.
 - Points that tie for nearest are all proposed, so a tie shows up as a junction if they can't all be linked.
 - Of two links that score the same, the shorter wins, and then the one whose ends have the smaller x and y. So turning or mirroring an input may change its curves, but only where distances or turns tie.

@@ -134,14 +134,20 @@ Take two links with four different ends, none of which ends a chain. Imagine the
 Then each of the four is a junction, with its new partner as a rival and `:branch` as the conflict. A junction lists a rival only once. **A crossing can still go unmarked,** such as one with a wide hole at its middle, or one next to the end of a chain.
 
 ## Speed
-A million points take 6 to 18 seconds on one core, and under 1 GB (bench/main.stet). A gap limit far above the spacing can be slower: pure noise with no gap limit and a turn limit of 1 degree takes 100 seconds.
+A million points take 2 to 9 seconds on one core, and under 1 GB (bench/main.stet). A gap limit far above the spacing can be slower: pure noise with no gap limit and a turn limit of 1 degree takes 40 seconds.
 
-With such a gap limit, some inputs take time that grows with the square of their size, so keep the limit small for input that you don't control.
-- Many short strokes that face others which they can't join, such as the ticks of two rulers at right angles. 100,000 points take 8 seconds, or 30 with a turn limit of 30 degrees.
-- Many long, slanting links that run side by side.
+Merging saves time if it leaves few points, and adds about a tenth if it leaves nearly all. A million points along outlines, each close to ten others, take about a third as long as they do unmerged, and a blob that's all within the merge distance takes less. A dense blob that's a few merge distances wide takes time that grows with its size to the power of 1.5: 2 seconds for 160,000 points, and 30 for a million. A million points with 10,000 pins take about as long as with none.
+
+**For input that you don't control, limit the number of points.** A small gap limit doesn't protect you, since the sender can shrink the input until all of it is within that limit. No choice of `Limits` makes the time safe. These kinds of input are known to take time that grows with the square of their size, and there may be others. The times are for 100,000 points, and 10,000 take about a hundredth as long.
+
+With a gap limit far above the spacing:
+- Many short strokes that face others which they can't join, such as the ticks of two rulers at right angles. They take 20 to 40 seconds at a turn limit of 30 degrees, even with a gap limit of 1 in a square that's 0.1 wide.
+- Many long links that run side by side, if they slant or the curves turn at their ends: 6 to 40 seconds. Any two of those may meet the rule for crossings, so the junctions can take that much memory too.
 - Many points that each tie with a whole cluster, because it's too small for their distances to tell its points apart. This one takes that much memory too.
+- A straight line at a turn limit near 0, if rounding happens to bend its pieces by almost exactly that limit. Few lines do, but (2 i, 1000000 - 2 i / 3) takes 15 seconds at a limit of 0.
 
-Merging usually saves time. A million points along outlines, each close to ten others, take about a third as long as they do unmerged, or less, and so does a blob that's all within the merge distance. The slowest input is a dense blob that's a few merge distances wide, whose time grows with its size to the power of 1.5: 2 seconds for 160,000 points, and 30 for a million. A million points with 10,000 pins take about as long as with none.
+With a merge distance, whatever the gap limit:
+- Two dense strokes that are just the merge distance apart, and so short that rounding or a slight waver decides which of their points are close: 15 to 25 seconds. Without a waver, that length is about a ten-millionth of the merge distance. Longer strokes cost only the pairs within that length of each other, so 320,000 points on two that are a hundred times as long take 2 seconds (bench/stalls.stet).
 
 ## What's proved
 These are proved of every call of `join_indexes` that doesn't panic or run forever.
@@ -171,4 +177,5 @@ The drawn tests use whole numbers, and also coordinates that round, such as tent
 - A pin that's repeated or matches no point changes nothing.
 - Each list in the result is in order, each curve starts and runs as described above, and a shuffle leaves the positions of the duplicates the same.
 - Which `InvalidInput` a call fails with, and that `position` is called once for each point.
+- Drawn straight lines at tiny turn limits, and drawn pairs of strokes at about the merge distance, each take under 10 seconds.
 - No call panics or runs forever.
