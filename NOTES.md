@@ -1,7 +1,7 @@
 # Notes
 
 ## Open questions about the spec
-1. Should two pinned points that are close to each other both be kept? The ticket for pins says that a pinned point is kept, but rule 8 says that no two kept points are close, and the ticket neither names that rule nor has such a case. For now rule 8 wins, so one of the two is merged, and is listed as merged. A stroke that's no longer than the merge distance thus becomes one point, even with both ends pinned. To keep both, rule 8 would have to end "unless both are pinned".
+None.
 
 ## Rules that must always hold
 1. None of my points is lost or used twice. Each distinct one is in exactly one chain, one loop, the strays or the merged list.
@@ -11,7 +11,7 @@
 5. No curve turns more sharply than my turn limit, give or take a billionth of a degree.
 6. Shuffling my points or my pins changes neither the curves, nor the junctions, nor which positions are merged into which.
 7. Every merged point is within the merge distance of its keeper, which is on a curve or is a stray.
-8. No two kept points are within the merge distance of each other.
+8. No two kept points are within the merge distance of each other, even if both are pinned.
 9. With a merge distance of 0, pins change no answer.
 
 ## Other rules
@@ -20,9 +20,9 @@
 - The merge distance is 0 by default, which merges nothing. One that's negative, infinite or not a number is refused, after the gap and turn limits are checked and before the coordinates are. One that's at or over the gap limit is allowed, though nothing can then be linked.
 - Two points are close if they're at most the merge distance apart. A point's crowd is how many others are close to it, counted once, after duplicates are set aside and before any are merged. Pinned points count like any others.
 - A point is pinned if it's at exactly the position of a pin. There are no pins by default. A pin that matches no point is ignored, even if it isn't finite, and giving one twice is the same as giving it once. No pin makes a call fail.
-- The pinned points are taken first, and then the others. Each group goes from the largest crowd down, and then by the smaller x and the smaller y. Each point is kept, unless it's close to one that's already kept. So a pinned point is kept whatever its crowd, unless it's close to another pinned one that's kept (question 1).
+- The pinned points are taken first, and then the others. Each group goes from the largest crowd down, and then by the smaller x and the smaller y. Each point is kept, unless it's close to one that's already kept. So a pinned point is kept whatever its crowd, unless it's close to another pinned one that's kept.
 - A pin affects only the merging. It adds no point and forces no link, so a pinned point may be a stray.
-- A merged point's keeper is the nearest of all the kept points, whenever that one was kept. A tie goes to the smaller x, and then the smaller y. Being pinned wins no tie.
+- A merged point's keeper is the nearest of all the kept points, whenever that one was kept, and whether or not either is pinned. A tie goes to the smaller x, and then the smaller y. Being pinned wins no tie.
 - The chains, loops, strays and junctions are those that the kept points would give alone. No point is moved.
 - It needn't be fast on the inputs that README.md lists as slow, and no `Limits` protect against them. Apart from those, one straight line mustn't stall the linking at any turn limit, and neither a dense blob nor two strokes at just the merge distance may stall the merging. Merging a million points along outlines, each close to several others, takes no longer than joining them unmerged. A million points with 10,000 pins take about as long as with none.
 - A link that had no rival isn't doubtful, unless it meets README.md's rule for crossings. So two close strands whose samples alternate can come back as one zigzag, and at a turn limit of 180 a nearly straight stroke can close into a thin loop, both with no junction.

@@ -91,7 +91,7 @@ test "giving a pin twice is the same as giving it once" {
     == join(stroke_to(6), 1.0, 2.5, along([0.0, 6.0]))
 }
 
-// No two kept points may be close, so these can't both be. See question 1 in NOTES.md.
+// No two kept points may be close, so these can't both be.
 test "of two close pinned points, the one with the larger crowd is kept, or else the earlier" {
   pins = along([1.0, 0.0])
   expect join(stroke_to(1), 1.0, 2.5, pins)
@@ -106,10 +106,11 @@ test "a pinned point is kept if the pinned one that's close to it was merged" {
 }
 
 test "a pinned point that's merged has the nearest keeper, pinned or not" {
-  expect join(along([-1.0, -0.5, 0.0, 1.0, 1.5]), 1.0, 2.5, along([0.0, 1.0])) == Curves {
-    chains: [along([0.0, 1.5])],
-    merged: merges_along([(-1.0, 0.0), (-0.5, 0.0), (1.0, 1.5)]),
-  }
+  expect join(along([-1.0, -0.5, 0.0, 1.0, 1.5]), 1.0, each(2.5, 3.0), along([0.0, 1.0]))
+    == Curves {
+      chains: [along([0.0, 1.5])],
+      merged: merges_along([(-1.0, 0.0), (-0.5, 0.0), (1.0, 1.5)]),
+    }
 }
 
 type Joiner { join: fn([Point], Limits) -> Curves<Int> fails dots.InvalidInput }
