@@ -56,3 +56,12 @@ test "a swap is marked only if its new links are within the gap limit" {
 test "a swap isn't marked if a new link is over twice as long as any at its ends" {
   expect junctions_of_cross(4.0, F64.infinity()) == []
 }
+
+test "a swap is marked at any scale" {
+  scale = 1.0.ldexp(each(-1074, -1000, -520, 520, 1019))
+  curves = dots.join(cross(0.0), point => at(scale * point.x, scale * point.y), Limits {
+    max_gap: F64.infinity(),
+  })
+
+  expect curves.junctions == diagonals(3.0, 2.0)
+}
