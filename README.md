@@ -138,7 +138,7 @@ A million points take 2 to 9 seconds on one core, and under 1 GB (bench/main.ste
 
 Merging saves time if it leaves few points, and adds about a tenth if it leaves nearly all. A million points along outlines, each close to ten others, take about a third as long as they do unmerged, and a blob that's all within the merge distance takes less. A dense blob that's a few merge distances wide takes time that grows with its size to the power of 1.5: 2 seconds for 160,000 points, and 30 for a million. A million points with 10,000 pins take about as long as with none.
 
-**For input that you don't control, limit the number of points.** A small gap limit doesn't protect you, since the sender can shrink the input until all of it is within that limit. No choice of `Limits` makes the time safe. These kinds of input are known to take time that grows with the square of their size, and there may be others. The times are for 100,000 points, and 10,000 take about a hundredth as long.
+**For input that you don't control, limit the number of points.** A small gap limit doesn't protect you, since the sender can shrink the input until all of it is within that limit. No choice of `Limits` makes the time safe. These kinds of input are known to take time that grows with the square of their size, and there may be others. The times are for 100,000 points. With 10,000, each of them is under a second.
 
 With a gap limit far above the spacing:
 - Many short strokes that face others which they can't join, such as the ticks of two rulers at right angles. They take 20 to 40 seconds at a turn limit of 30 degrees, even with a gap limit of 1 in a square that's 0.1 wide.
