@@ -65,6 +65,21 @@ test "the first point that isn't finite is the one that's named" {
   expect join_indexes(points, Limits { max_gap: 1.0 }) fails :not_finite(1)
 }
 
+fn failure_text(points: [Point], limits: Limits) -> Text? {
+  _ = join_indexes(points, limits) catch problem { return "{problem}" }
+  none
+}
+
+test "a failure names the first fault, and the limits come before the points" {
+  points = [at(0.0, 0.0), at(F64.nan(), 0.0)]
+  limits = Limits { max_gap: -1.0, max_turn_degrees: 181.0, merge_distance: -1.0 }
+  expect failure_text(points, limits) == "max_gap has to be 0 or more"
+  expect failure_text(points, Limits { ..limits, max_gap: 1.0 })
+    == "max_turn_degrees has to be from 0 to 180"
+  expect failure_text(points, Limits { max_gap: 1.0 })
+    == "the point at index 1 has a coordinate that isn't finite"
+}
+
 test "each point is asked for its position once" {
   var asked = List<Int>()
   _ = join(

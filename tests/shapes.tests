@@ -186,3 +186,30 @@ test "a square corner isn't cut off to get around the turn limit" {
   (down, across) = (line(at(0.0, 0.0), 0.0, 1.0, 4), line(at(1.0, 0.0), 1.0, 0.0, 4))
   expect join(down + across, 1.5).chains == [down, across]
 }
+
+test "two close strands whose samples alternate are one zigzag, with no junction" {
+  zigzag = List.filled_by(40, i => at(F64(i), 0.4 * F64(i % 2)))
+  expect join(zigzag, 3.0) == Curves { chains: [zigzag] }
+}
+
+test "a nearly straight stroke closes into a thin loop if any turn is allowed" {
+  (left, middle, right) = (at(0.0, 0.0), at(1.0, 0.01), at(2.0, 0.0))
+  expect join([left, middle, right], 3.0) == Curves { chains: [[left, middle, right]] }
+  expect join([left, middle, right], 3.0, 180.0) == Curves { loops: [[left, right, middle]] }
+}
+
+test "a square's turns may be over the limit by a billionth of a degree, and no more" {
+  (low_left, low_right) = (at(0.0, 0.0), at(1.0, 0.0))
+  (high_left, high_right) = (at(0.0, 1.0), at(1.0, 1.0))
+  square = [low_left, low_right, high_right, high_left].list()
+  expect join(square, 1.0, 89.9999999995) == Curves { loops: [square] }
+  expect join(square, 1.0, 89.999999998) == Curves {
+    chains: [[low_left, high_left], [low_right, high_right]],
+    junctions: [
+      junction(low_left, low_right, :sharp_turn),
+      junction(high_left, high_right, :sharp_turn),
+      junction(low_right, low_left, :sharp_turn),
+      junction(high_right, high_left, :sharp_turn),
+    ],
+  }
+}

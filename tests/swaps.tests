@@ -1,6 +1,6 @@
 // Where two outlines cross, the curves may swap arms. The place has to be marked.
 
-import dots { Curves, Junction, Limits, Point, Rival }
+import dots { Curves, Junction, Limits, Merged, Point, Rival }
 import math { tau }
 
 fn at(x: F64, y: F64) -> Point { Point { x, y } }
@@ -64,4 +64,46 @@ test "a swap is marked at any scale" {
   })
 
   expect curves.junctions == diagonals(3.0, 2.0)
+}
+
+// A `>` and a `<` whose links are 25 long along their arms. A swap's new links would be 50 long.
+fn wide_arms() -> List<List<Point>> {
+  [-1.0, 1.0].map(side => {
+    upper = List.filled_by(4, k => at(side * F64(24 + 20 * k), F64(7 + 15 * k)))
+    upper.reversed().map(point => at(point.x, -point.y)) + upper
+  })
+}
+
+// A twin that's 1 higher than each point, and is merged into it.
+fn twins_of(points: [Point]) -> List<Merged<Point>> {
+  points.sorted_by(place).map(keeper => Merged { point: at(keeper.x, keeper.y + 1.0), keeper })
+}
+
+test "a swap is marked if its new links are exactly as long as the rule allows" {
+  (chains, points) = (wide_arms(), wide_arms().flatten())
+  expect dots.join(points, point => point, Limits { max_gap: each(50.0, F64.infinity()) })
+    == Curves { chains, junctions: diagonals(24.0, 7.0) }
+  expect dots.join(points, point => point, Limits { max_gap: 49.999 }) == Curves { chains }
+}
+
+test "a swap is marked among the points that the merging keeps" {
+  (chains, merged) = (wide_arms(), twins_of(wide_arms().flatten()))
+  points = chains.flatten() + merged.map(each => each.point)
+  expect dots.join(points, point => point, Limits { max_gap: 50.0, merge_distance: 2.0 })
+    == Curves { chains, junctions: diagonals(24.0, 7.0), merged }
+}
+
+test "a pin can keep a point whose new link would be too long for a swap" {
+  (pin, below) = (at(24.0, 8.0), at(24.0, 7.0))
+  twins = twins_of(wide_arms().flatten())
+  points = wide_arms().flatten() + twins.map(each => each.point)
+  limits = Limits { max_gap: F64.infinity(), merge_distance: 2.0 }
+  expect dots.join(points, point => point, limits, [pin]) == Curves {
+    chains: wide_arms().map(chain => chain.map(point => if point == below { pin } else { point })),
+    merged: twins.map(each => if each.point == pin {
+      Merged { point: below, keeper: pin }
+    } else {
+      each
+    }),
+  }
 }
