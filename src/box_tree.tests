@@ -1,7 +1,7 @@
 import math { tau }
 import random
 import ./geometry { Segment }
-import /tests/plain { Pixel }
+import /tests/pixel_geometry { Pixel, squared_distance }
 
 fn random_pixels(edit rng: random.Rng, count: Size) -> List<Pixel> {
   List.filled_by(count, _ => Pixel { x: rng.below(30), y: rng.below(30) })
@@ -17,8 +17,8 @@ fn point_tree_of(points: [Point]) -> PointTree {
 
 // Returns those of `ids` that are nearest to `from`, by trying them all.
 fn scan(pixels: [Pixel], ids: [Int], from: Pixel) -> List<Int> {
-  least = ids.map(id => plain.squared_distance(from, pixels[id])).min()
-  ids.filter(id => plain.squared_distance(from, pixels[id]) == least)
+  least = ids.map(id => squared_distance(from, pixels[id])).min()
+  ids.filter(id => squared_distance(from, pixels[id]) == least)
 }
 
 test "a search finds all the nearest points in reach" (seed: u32, count: u8, reach: u8) {
@@ -28,7 +28,7 @@ test "a search finds all the nearest points in reach" (seed: u32, count: u8, rea
   for from in random_pixels(edit rng, 5) {
     wanted = List
       .filled_by(count, id => id)
-      .filter(id => id % 3 != 0 and plain.squared_distance(from, pixels[id]) <= Int(reach).pow(2))
+      .filter(id => id % 3 != 0 and squared_distance(from, pixels[id]) <= Int(reach).pow(2))
 
     found = tree.nearest(from.point(), F64(reach), none, id => id % 3 != 0)
     expect found == scan(pixels, wanted, from)
@@ -70,7 +70,7 @@ test "a search along a segment finds each one that it crosses" (seed: u32) {
   for (a, b) in pairs.first_items(20) {
     segment = Segment(a.point(), b.point())
     for id, (c, d) in pairs {
-      if plain.segments_cross(a, b, c, d) {
+      if pixel_geometry.segments_cross(a, b, c, d) {
         expect tree.any(bounds => bounds.may_meet(segment), each => each == id)
       }
     }
@@ -83,7 +83,7 @@ test "a crowd is all the other points in reach" (seed: u32, count: u8) {
   tree = point_tree_of(pixels.map(pixel => pixel.point()))
   for distance in [0, 1, 5, rng.below(45)] {
     expect tree.crowds(Reach { distance: F64(distance) }) == pixels.map(from => {
-      pixels.count(other => plain.squared_distance(from, other) <= distance * distance) - 1
+      pixels.count(other => squared_distance(from, other) <= distance * distance) - 1
     })
   }
 }

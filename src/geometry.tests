@@ -1,6 +1,6 @@
 import random
-import /tests/exact
-import /tests/plain { Cell, Pixel }
+import /tests/exact_geometry
+import /tests/pixel_geometry { Cell, Pixel }
 import /tests/scans { Scan }
 
 fn at(x: F64, y: F64) -> Point { Point { x, y } }
@@ -40,7 +40,7 @@ test "a side is exact where huge and tiny numbers meet" {
 test "a side agrees with whole numbers at any scale" (a: Cell, b: Cell, c: Cell) {
   for exponent in [-1074, -530, 0, 512, 1020] {
     found = side(scaled(a, exponent), scaled(b, exponent), scaled(c, exponent))
-    expect found == plain.signed_area(a.pixel(), b.pixel(), c.pixel()).sign()
+    expect found == pixel_geometry.signed_area(a.pixel(), b.pixel(), c.pixel()).sign()
   }
 }
 
@@ -54,7 +54,7 @@ test "every two segments on a small grid cross just when whole numbers say so" {
   for (a, b) in pairs {
     for (c, d) in pairs {
       crosses = Segment(a.point(), b.point()).crosses(Segment(c.point(), d.point()))
-      expect crosses == plain.segments_cross(a, b, c, d)
+      expect crosses == pixel_geometry.segments_cross(a, b, c, d)
     }
   }
 }
@@ -69,9 +69,9 @@ test "sides and crossings are exact on coordinates that round" (scan: Scan, seed
   points = scan.draw(edit rng, 8)
   for _ in 0..40 {
     [a, b, c, d] = List.filled_by(4, _ => points[rng.below(8)]) else panic("there are four")
-    expect side(a, b, c) == exact.signed_area(a, b, c).sign()
+    expect side(a, b, c) == exact_geometry.signed_area(a, b, c).sign()
     if a != b and c != d {
-      expect Segment(a, b).crosses(Segment(c, d)) == exact.segments_cross(a, b, c, d)
+      expect Segment(a, b).crosses(Segment(c, d)) == exact_geometry.segments_cross(a, b, c, d)
     }
   }
 }

@@ -3,7 +3,7 @@
 import big
 import dots { Curves, Limits, Point }
 import random
-import ./exact
+import ./exact_geometry
 import ./scans { Scan }
 
 const gaps: List<F64> = [0.1, 0.2, 0.5, 100.0]
@@ -28,13 +28,13 @@ fn expect_sound_links(curves: Curves<Point>, max_gap: F64) {
   links = links_of(curves)
   for i, (a, b) in links {
     // The package measures in F64, which may round a length down in its last digits.
-    expect exact.is_within(a, b, max_gap * (1.0 + 1e-15))
-    for (c, d) in links[..i] { expect not exact.segments_cross(a, b, c, d) }
+    expect exact_geometry.is_within(a, b, max_gap * (1.0 + 1e-15))
+    for (c, d) in links[..i] { expect not exact_geometry.segments_cross(a, b, c, d) }
   }
 
   for junction in curves.junctions {
     for rival in junction.rivals.filter(each => each.conflict == :crossing) {
-      expect links.any(((a, b)) => exact.segments_cross(junction.point, rival.point, a, b))
+      expect links.any(((a, b)) => exact_geometry.segments_cross(junction.point, rival.point, a, b))
     }
   }
 }
@@ -65,7 +65,7 @@ fn expect_standard_order(curves: Curves<Point>) {
 
     var area = big.Integer.from_int(0)
     for i in 2..ring.size {
-      area = area.add(exact.signed_area(ring[0], ring[i - 1], ring[i]))
+      area = area.add(exact_geometry.signed_area(ring[0], ring[i - 1], ring[i]))
     }
 
     expect area.sign() > 0

@@ -4,7 +4,7 @@
 import dots { Curves, Limits }
 import math { pi }
 import random
-import ./plain { Cell, Pixel }
+import ./pixel_geometry { Cell, Pixel, squared_distance }
 
 const gaps: List<Int> = [1, 2, 5, 1000]
 const turns: List<Int> = [0, 30, 45, 60, 90, 135, 180]
@@ -34,8 +34,8 @@ fn expect_each_point_once(pixels: [Pixel], curves: Curves<Pixel>) {
 fn expect_sound_links(curves: Curves<Pixel>, gap: Int) {
   links = links_of(curves)
   for i, (a, b) in links {
-    expect plain.squared_distance(a, b) <= gap * gap
-    for (c, d) in links[..i] { expect not plain.segments_cross(a, b, c, d) }
+    expect squared_distance(a, b) <= gap * gap
+    for (c, d) in links[..i] { expect not pixel_geometry.segments_cross(a, b, c, d) }
   }
 }
 
@@ -44,7 +44,7 @@ fn expect_gentle_turns(curves: Curves<Pixel>, turn: Int) {
     for i in 2..route.size {
       (a, b, c) = (route[i - 2], route[i - 1], route[i])
       along = (b.x - a.x) * (c.x - b.x) + (b.y - a.y) * (c.y - b.y)
-      lengths = F64(plain.squared_distance(a, b) * plain.squared_distance(b, c)).sqrt()
+      lengths = F64(squared_distance(a, b) * squared_distance(b, c)).sqrt()
       expect F64(along) / lengths >= (F64(turn) * pi / 180.0).cos() - 1e-12
     }
   }
@@ -63,7 +63,8 @@ fn expect_standard_order(curves: Curves<Pixel>) {
   for ring in curves.loops {
     expect ring.map(place).min() == place(ring[0])
 
-    areas = List.filled_by(ring.size - 1, i => plain.signed_area(ring[0], ring[i], ring[i + 1]))
+    areas =
+      List.filled_by(ring.size - 1, i => pixel_geometry.signed_area(ring[0], ring[i], ring[i + 1]))
     expect areas.sum() > 0
   }
 }
@@ -76,12 +77,11 @@ fn expect_true_junctions(curves: Curves<Pixel>, gap: Int) {
     linked = links.filter_map(((a, b)) => if a == at { b } else if b == at { a } else { none })
     expect not junction.rivals.is_empty()
     for rival in junction.rivals {
-      expect 0 < plain.squared_distance(at, rival.point) <= gap * gap
-        and not linked.has(rival.point)
+      expect 0 < squared_distance(at, rival.point) <= gap * gap and not linked.has(rival.point)
       expect match rival.conflict {
         :branch => linked.size == 2
         :sharp_turn => linked.size == 1
-        :crossing => links.any(((a, b)) => plain.segments_cross(at, rival.point, a, b))
+        :crossing => links.any(((a, b)) => pixel_geometry.segments_cross(at, rival.point, a, b))
       }
     }
   }
@@ -124,18 +124,16 @@ fn expect_merging_rules(pixels: [Pixel], seed: u32, pinned: [Pixel] = []) {
   expect is_rising(curves.merged.map(each => each.point))
   for each in curves.merged {
     expect kept.has(each.keeper)
-    expect plain.squared_distance(each.point, each.keeper) <= distance * distance
+    expect squared_distance(each.point, each.keeper) <= distance * distance
   }
 
   for i, a in kept {
-    expect kept[..i].all(b => plain.squared_distance(a, b) > distance * distance)
+    expect kept[..i].all(b => squared_distance(a, b) > distance * distance)
   }
 
   // Each pinned point is kept, or is close to another pinned one that is.
   for pin in pinned.filter(each => pixels.has(each)) {
-    expect kept.any(
-      each => pinned.has(each) and plain.squared_distance(each, pin) <= distance * distance
-    )
+    expect kept.any(each => pinned.has(each) and squared_distance(each, pin) <= distance * distance)
   }
 
   expect Curves { ..curves, duplicates: [], merged: [] } == join(kept, gap, turn)

@@ -3,7 +3,7 @@
 import dots { Curves, Limits, Merged, Point }
 import random
 import /src/geometry
-import ./plain { Cell }
+import ./pixel_geometry { Cell }
 import ./scans { Scan }
 
 data Plain { kept: List<Point>, merged: List<Merged<Point>> }

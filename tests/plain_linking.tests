@@ -4,8 +4,8 @@
 import dots { Conflict, Junction, Limits, Point, Rival }
 import math { tau }
 import random
-import ./exact
-import ./plain { Pixel }
+import ./exact_geometry
+import ./pixel_geometry { Pixel }
 import ./scans { Scan }
 
 const max_turns: List<F64> = [0.0, 20.0, 45.0, 60.0, 90.0, 150.0, 180.0]
@@ -119,8 +119,9 @@ fn Model.ways_past(self, back: Int, dot: Int, dead_end: Int) -> List<Pair> {
 
 fn Model.try_link(edit self, pair: Pair) {
   (a, b) = pair
-  crosses =
-    @made.any(((c, d)) => exact.segments_cross(@points[a], @points[b], @points[c], @points[d]))
+  crosses = @made.any(
+    ((c, d)) => exact_geometry.segments_cross(@points[a], @points[b], @points[c], @points[d])
+  )
   if @takes(a, b) and @takes(b, a) and not crosses { @made.push(pair) } else { @refused.push(pair) }
 }
 
@@ -175,7 +176,7 @@ fn Model.swapped(self) -> List<Pair> {
         and @prefers(d, c, b)
         and @is_short(a, c)
         and @is_short(b, d)
-        and exact.cross_inside(@points[a], @points[c], @points[b], @points[d])
+        and exact_geometry.cross_inside(@points[a], @points[c], @points[b], @points[d])
       if is_doubtful { pairs.extend([pair_of(a, c), pair_of(b, d)]) }
     }
   }
