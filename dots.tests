@@ -1,6 +1,6 @@
-data Sample { name: Text, column: Int, row: Int }
+import /tests/points { at }
 
-fn at(x: F64, y: F64) -> Point { Point { x, y } }
+data Sample { name: Text, column: Int, row: Int }
 
 test "points come back as the caller's own type, with repeats set aside" {
   [a, b, c, again, far] = [("a", 0), ("b", 1), ("c", 2), ("again", 1), ("far", 9)].map(

@@ -2,8 +2,7 @@ import random
 import /tests/exact_geometry
 import /tests/pixel_geometry { Cell, Pixel }
 import /tests/scans { Scan }
-
-fn at(x: F64, y: F64) -> Point { Point { x, y } }
+import /tests/points { at }
 
 test "a distance is right at any scale" {
   scale = 1.0.ldexp(each(-1070, -600, 0, 600, 1020))

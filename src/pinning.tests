@@ -1,4 +1,4 @@
-fn at(x: F64, y: F64) -> Point { Point { x, y } }
+import /tests/points { at }
 
 test "a pin marks the dot at exactly its position, whatever the sign of a zero" {
   dots = [at(0.0, 0.0), at(0.0, 1.0), at(1.0, 0.0), at(1.0, 1.0)]

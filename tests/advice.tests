@@ -3,8 +3,8 @@
 import dots { Curves, Limits, Point }
 import math { tau }
 import random
-
-fn at(x: F64, y: F64) -> Point { Point { x, y } }
+import ./points { at, turned }
+import ./results { join_points }
 
 // The least merge distance that README.md advises, and the gap limit that goes with it. `spacing`
 // is the widest between two samples.
@@ -13,20 +13,16 @@ fn advised(thickness: F64, spacing: F64 = 1.0) -> Limits {
   Limits { merge_distance, max_gap: max(3.0 * merge_distance, 3.0 * spacing) }
 }
 
-fn join(points: [Point], limits: Limits, pins: [Point] = []) -> Curves<Point> {
-  dots.join(points, point => point, limits, pins)
-}
-
 fn scanned_twice() -> List<Point> { List.filled_by(120, i => at(F64(i / 2), F64(2 * (i % 2)))) }
 
 test "a stroke that's scanned twice is one chain at the advised limits" {
-  curves = join(scanned_twice(), advised(2.0))
+  curves = join_points(scanned_twice(), advised(2.0))
   zigzag = List.filled_by(15, i => at(F64(4 * i), F64(2 - 2 * (i % 2))))
   expect curves == Curves { chains: [zigzag], merged: curves.merged }
 }
 
 test "it stays two strands at 1.5 times the distance between the scans" {
-  curves = join(scanned_twice(), Limits { merge_distance: 3.0, max_gap: 9.0 })
+  curves = join_points(scanned_twice(), Limits { merge_distance: 3.0, max_gap: 9.0 })
   expect curves.chains.map(chain => chain.size) == [10, 10]
 }
 
@@ -44,15 +40,10 @@ test "any straight double scan is one chain, at the advised limits or more" (see
   var rng = random.new(seed)
   (apart, angle) = (0.2 + 4.0 * rng.float(), [0.0, tau * rng.float()][rng.below(2)])
   count = rng.between(40, 100)
-  points = draw_scans(edit rng, count, apart).map(
-    point => at(
-      point.x * angle.cos() - point.y * angle.sin(),
-      point.x * angle.sin() + point.y * angle.cos(),
-    )
-  )
+  points = draw_scans(edit rng, count, apart).map(point => turned(point, angle))
 
   for more in [1.0, 1.0 + rng.float()] {
-    curves = join(points, advised(more * apart, 1.5))
+    curves = join_points(points, advised(more * apart, 1.5))
     expect curves.chains.size == 1
     expect curves == Curves { chains: curves.chains, merged: curves.merged }
   }
@@ -73,7 +64,7 @@ test "a ring that's scanned twice is one loop at 2.5 times the distance between 
     )
   )
 
-  curves = join(points, limits)
+  curves = join_points(points, limits)
   expect curves.loops.size == 1 and curves == Curves { loops: curves.loops, merged: curves.merged }
 }
 
@@ -93,7 +84,8 @@ fn thick_square() -> List<Point> {
 }
 
 test "a thick square keeps its pinned corners at the advised limits" {
-  curves = join(thick_square(), Limits { ..advised(2.0), max_turn_degrees: 120.0 }, corners())
+  curves =
+    join_points(thick_square(), Limits { ..advised(2.0), max_turn_degrees: 120.0 }, corners())
   expect thick_square().size == 156
   expect curves == Curves { loops: curves.loops, merged: curves.merged }
   expect curves.loops.map(ring => ring.size) == [16]
@@ -102,5 +94,5 @@ test "a thick square keeps its pinned corners at the advised limits" {
 
 test "a pinned corner falls off at 1.5 times the thickness" {
   limits = Limits { merge_distance: 3.0, max_gap: 9.0, max_turn_degrees: 120.0 }
-  expect join(thick_square(), limits, corners()).strays == [at(0.0, 0.0)]
+  expect join_points(thick_square(), limits, corners()).strays == [at(0.0, 0.0)]
 }

@@ -1,4 +1,4 @@
-// A plain version of the whole method, which tries every pair and has no trees. The package has to
+// A plain version of the linking, which tries every pair and has no trees. The package has to
 // make the same links, and mark the doubtful ones at the same ends for the same reasons.
 
 import dots { Conflict, Junction, Limits, Point, Rival }
@@ -7,6 +7,8 @@ import random
 import ./exact_geometry
 import ./pixel_geometry { Pixel }
 import ./scans { Scan }
+import ./points { distinct_of, turned }
+import ./results { links_of }
 
 const max_turns: List<F64> = [0.0, 20.0, 45.0, 60.0, 90.0, 150.0, 180.0]
 
@@ -203,16 +205,12 @@ fn Model.junctions(self, doubtful: [Pair]) -> List<Junction<Int>> {
 }
 
 fn expect_agreement(scatter: [Point], gap: F64, max_turn: F64) {
-  var points = scatter.sorted_by(point => (point.x, point.y))
-  points.dedup()
-
+  points = distinct_of(scatter)
   var model = Model { points, gap, max_turn }
   model.run()
 
   curves = dots.join_indexes(points, Limits { max_gap: gap, max_turn_degrees: max_turn })
-  routes = curves.chains + curves.loops.map(ring => ring + [ring[0]])
-  made =
-    routes.flat_map(route => List.filled_by(route.size - 1, i => pair_of(route[i], route[i + 1])))
+  made = links_of(curves).map(((a, b)) => pair_of(a, b))
   expect made.sorted() == model.made.sorted()
 
   marked =
@@ -249,10 +247,7 @@ test "the package agrees with the plain version where strokes cross" (seed: u32)
     for i in 0..8 {
       along = step * if i < 4 { F64(i - 3) - hole } else { F64(i - 4) + hole }
       aside = waver * rng.float()
-      scatter.push(Point {
-        x: along * angle.cos() - aside * angle.sin(),
-        y: along * angle.sin() + aside * angle.cos(),
-      })
+      scatter.push(turned(Point { x: along, y: aside }, angle))
     }
   }
 

@@ -5,14 +5,13 @@ import random
 import /src/geometry
 import ./pixel_geometry { Cell }
 import ./scans { Scan }
+import ./points { distinct_of, place }
+import ./results { join_points }
 
 data Plain { kept: List<Point>, merged: List<Merged<Point>> }
 
-fn place(point: Point) -> (F64, F64) { (point.x, point.y) }
-
 fn thin_plainly(points: [Point], distance: F64, pins: [Point]) -> Plain {
-  var distinct = points.sorted_by(place)
-  distinct.dedup()
+  distinct = distinct_of(points)
   ranked = distinct.sorted_by(point => {
     crowd = distinct.count(other => other != point and geometry.distance(point, other) <= distance)
     (-crowd, point.x, point.y)
@@ -48,8 +47,8 @@ fn expect_agreement(points: [Point], distance: F64) {
 fn expect_agreement_with(points: [Point], distance: F64, pins: [Point]) {
   thinned = thin_plainly(points, distance, pins)
   limits = Limits { max_gap: 2.5 * distance }
-  alone = dots.join(thinned.kept, point => point, limits)
-  curves = dots.join(points, point => point, Limits { ..limits, merge_distance: distance }, pins)
+  alone = join_points(thinned.kept, limits)
+  curves = join_points(points, Limits { ..limits, merge_distance: distance }, pins)
   expect Curves { ..curves, duplicates: [] } == Curves { ..alone, merged: thinned.merged }
 }
 

@@ -5,16 +5,11 @@ import dots { Curves, Limits, Point }
 import random
 import ./exact_geometry
 import ./scans { Scan }
+import ./points { place }
+import ./results { join_points, links_of }
 
 const gaps: List<F64> = [0.1, 0.2, 0.5, 100.0]
 const turns: List<F64> = [0.0, 45.0, 60.0, 90.0, 135.0, 180.0]
-
-fn place(point: Point) -> (F64, F64) { (point.x, point.y) }
-
-fn links_of(curves: Curves<Point>) -> List<(Point, Point)> {
-  routes = curves.chains + curves.loops.map(ring => ring + [ring[0]])
-  routes.flat_map(route => List.filled_by(route.size - 1, i => (route[i], route[i + 1])))
-}
 
 fn expect_each_point_once(points: [Point], curves: Curves<Point>) {
   var distinct = points.sorted_by(place)
@@ -82,13 +77,13 @@ test "the rules hold on coordinates that round" (seed: u32) {
       max_turn_degrees: turns[rng.below(turns.size)],
     }
 
-    curves = dots.join(points, point => point, limits)
+    curves = join_points(points, limits)
     expect_each_point_once(points, curves)
     expect_sound_links(curves, limits.max_gap)
     expect_gentle_turns(curves, limits.max_turn_degrees)
     expect_standard_order(curves)
 
     rng.shuffle(edit points)
-    expect dots.join(points, point => point, limits) == curves
+    expect join_points(points, limits) == curves
   }
 }

@@ -5,11 +5,12 @@ import dots { Curves, Limits }
 import math { pi }
 import random
 import ./pixel_geometry { Cell, Pixel, squared_distance }
+import ./results { kept_of, links_of }
 
 const gaps: List<Int> = [1, 2, 5, 1000]
 const turns: List<Int> = [0, 30, 45, 60, 90, 135, 180]
 
-fn join(pixels: [Pixel], gap: Int, turn: Int, scale: F64 = 1.0) -> Curves<Pixel> {
+fn join_pixels(pixels: [Pixel], gap: Int, turn: Int, scale: F64 = 1.0) -> Curves<Pixel> {
   limits = Limits { max_gap: F64(gap) * scale, max_turn_degrees: F64(turn) }
   dots.join(
     pixels,
@@ -18,13 +19,8 @@ fn join(pixels: [Pixel], gap: Int, turn: Int, scale: F64 = 1.0) -> Curves<Pixel>
   )
 }
 
-fn links_of(curves: Curves<Pixel>) -> List<(Pixel, Pixel)> {
-  routes = curves.chains + curves.loops.map(ring => ring + [ring[0]])
-  routes.flat_map(route => List.filled_by(route.size - 1, i => (route[i], route[i + 1])))
-}
-
 fn expect_each_point_once(pixels: [Pixel], curves: Curves<Pixel>) {
-  placed = curves.chains.flatten() + curves.loops.flatten() + curves.strays
+  placed = kept_of(curves)
   expect Set.of(placed) == Set.of(pixels) and placed.size == Set.of(pixels).size
   expect placed.size + curves.duplicates.size == pixels.size
   expect curves.duplicates.all(each => each.point == each.original)
@@ -96,7 +92,7 @@ fn is_rising(pixels: [Pixel]) -> Bool {
 fn expect_rules(pixels: [Pixel], seed: u32, scale: F64 = 1.0) {
   var rng = random.new(seed)
   (gap, turn) = (gaps[rng.below(gaps.size)], turns[rng.below(turns.size)])
-  curves = join(pixels, gap, turn, scale)
+  curves = join_pixels(pixels, gap, turn, scale)
   expect_each_point_once(pixels, curves)
   expect_sound_links(curves, gap)
   expect_gentle_turns(curves, turn)
@@ -105,7 +101,7 @@ fn expect_rules(pixels: [Pixel], seed: u32, scale: F64 = 1.0) {
 
   var shuffled = copy pixels
   rng.shuffle(edit shuffled)
-  expect join(shuffled, gap, turn, scale) == curves
+  expect join_pixels(shuffled, gap, turn, scale) == curves
 }
 
 // The kept points have to give the same curves alone, so the rules for links are checked on those.
@@ -117,10 +113,10 @@ fn expect_merging_rules(pixels: [Pixel], seed: u32, pinned: [Pixel] = []) {
   var pins = pinned.map(pixel => pixel.point())
   curves = dots.join(pixels, pixel => pixel.point(), limits, pins)
 
-  kept = curves.chains.flatten() + curves.loops.flatten() + curves.strays
+  kept = kept_of(curves)
   listed = kept + curves.merged.map(each => each.point)
   expect Set.of(listed) == Set.of(pixels) and listed.size == Set.of(pixels).size
-  expect curves.duplicates == join(pixels, gap, turn).duplicates
+  expect curves.duplicates == join_pixels(pixels, gap, turn).duplicates
   expect is_rising(curves.merged.map(each => each.point))
   for each in curves.merged {
     expect kept.has(each.keeper)
@@ -136,7 +132,7 @@ fn expect_merging_rules(pixels: [Pixel], seed: u32, pinned: [Pixel] = []) {
     expect kept.any(each => pinned.has(each) and squared_distance(each, pin) <= distance * distance)
   }
 
-  expect Curves { ..curves, duplicates: [], merged: [] } == join(kept, gap, turn)
+  expect Curves { ..curves, duplicates: [], merged: [] } == join_pixels(kept, gap, turn)
   expect_rules(kept, seed)
 
   var shuffled = copy pixels
@@ -205,7 +201,7 @@ test "any numbers are either refused or all placed" (points: List<dots.Point>, d
     return
   }
 
-  placed = curves.chains.flatten() + curves.loops.flatten() + curves.strays
+  placed = kept_of(curves)
   left_out = curves.duplicates.map(each => each.point) + curves.merged.map(each => each.point)
   expect (placed + left_out).sorted() == List.filled_by(points.size, i => i)
   if limits.merge_distance == 0.0 { expect curves.merged == [] }

@@ -2,9 +2,8 @@
 
 import dots { Curves, Junction, Limits, Merged, Point, Rival }
 import math { tau }
-
-fn at(x: F64, y: F64) -> Point { Point { x, y } }
-fn place(point: Point) -> (F64, F64) { (point.x, point.y) }
+import ./points { at, place }
+import ./results { join_points }
 
 // An X with no point at its middle, whose halves are each moved `shift` away from the y axis.
 fn cross(shift: F64) -> List<Point> {
@@ -17,7 +16,7 @@ fn cross(shift: F64) -> List<Point> {
 // Expects a `>` and a `<`, and returns their junctions.
 fn junctions_of_cross(shift: F64, max_gap: F64) -> List<Junction<Point>> {
   points = cross(shift).sorted_by(place)
-  curves = dots.join(points, point => point, Limits { max_gap })
+  curves = join_points(points, Limits { max_gap })
   expect curves.chains.map(chain => chain.sorted_by(place))
     == [points[..10].list(), points[10..].list()]
   curves.junctions
@@ -81,15 +80,15 @@ fn twins_of(points: [Point]) -> List<Merged<Point>> {
 
 test "a swap is marked if its new links are exactly as long as the rule allows" {
   (chains, points) = (wide_arms(), wide_arms().flatten())
-  expect dots.join(points, point => point, Limits { max_gap: each(50.0, F64.infinity()) })
+  expect join_points(points, Limits { max_gap: each(50.0, F64.infinity()) })
     == Curves { chains, junctions: diagonals(24.0, 7.0) }
-  expect dots.join(points, point => point, Limits { max_gap: 49.999 }) == Curves { chains }
+  expect join_points(points, Limits { max_gap: 49.999 }) == Curves { chains }
 }
 
 test "a swap is marked among the points that the merging keeps" {
   (chains, merged) = (wide_arms(), twins_of(wide_arms().flatten()))
   points = chains.flatten() + merged.map(each => each.point)
-  expect dots.join(points, point => point, Limits { max_gap: 50.0, merge_distance: 2.0 })
+  expect join_points(points, Limits { max_gap: 50.0, merge_distance: 2.0 })
     == Curves { chains, junctions: diagonals(24.0, 7.0), merged }
 }
 
@@ -98,7 +97,7 @@ test "a pin can keep a point whose new link would be too long for a swap" {
   twins = twins_of(wide_arms().flatten())
   points = wide_arms().flatten() + twins.map(each => each.point)
   limits = Limits { max_gap: F64.infinity(), merge_distance: 2.0 }
-  expect dots.join(points, point => point, limits, [pin]) == Curves {
+  expect join_points(points, limits, [pin]) == Curves {
     chains: wide_arms().map(chain => chain.map(point => if point == below { pin } else { point })),
     merged: twins.map(each => if each.point == pin {
       Merged { point: below, keeper: pin }

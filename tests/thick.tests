@@ -2,21 +2,8 @@
 
 import dots { Curves, Duplicate, InvalidInput, Limits, Merged, Point }
 import math { tau }
-
-fn at(x: F64, y: F64) -> Point { Point { x, y } }
-fn along(xs: [F64]) -> List<Point> { xs.map(x => at(x, 0.0)) }
-
-fn merges<T: Copy>(pairs: [(T, T)]) -> List<Merged<T>> {
-  pairs.map(((point, keeper)) => Merged { point, keeper })
-}
-
-fn merges_along(pairs: [(F64, F64)]) -> List<Merged<Point>> {
-  merges(pairs).map(each => Merged { point: at(each.point, 0.0), keeper: at(each.keeper, 0.0) })
-}
-
-fn join(points: [Point], merge_distance: F64, max_gap: F64) -> Curves<Point> {
-  dots.join(points, point => point, Limits { max_gap, merge_distance })
-}
+import ./points { along, at, place }
+import ./results { join_merging, merges, merges_along }
 
 fn square_of(low: Int, side: Size) -> List<Point> {
   List.filled_by(side * side, i => at(F64(low + i / side), F64(low + i % side)))
@@ -25,7 +12,7 @@ fn square_of(low: Int, side: Size) -> List<Point> {
 test "a stroke that's two points thick becomes one chain" {
   lower = along([0.0, 1.0, 2.0])
   merged = lower.map(keeper => Merged { point: at(keeper.x, 0.125), keeper })
-  expect join(lower + merged.map(each => each.point), 0.25, 1.5)
+  expect join_merging(lower + merged.map(each => each.point), 0.25, 1.5)
     == Curves { chains: [lower], merged }
 }
 
@@ -33,12 +20,12 @@ test "larger crowds are kept first, and the gap limit applies to those that are 
   points = along([0.0, 1.0, 2.0, 3.0, 4.0, 5.0, 6.0])
   kept = along([1.0, 3.0, 5.0])
   merged = merges_along([(0.0, 1.0), (2.0, 1.0), (4.0, 3.0), (6.0, 5.0)])
-  expect join(points, 1.0, 2.5) == Curves { chains: [kept], merged }
-  expect join(points, 1.0, 1.5) == Curves { strays: kept, merged }
+  expect join_merging(points, 1.0, 2.5) == Curves { chains: [kept], merged }
+  expect join_merging(points, 1.0, 1.5) == Curves { strays: kept, merged }
 }
 
 test "a point's keeper is the nearest, even if that one was kept later" {
-  expect join(along([0.0, 0.5, 1.0, 2.0, 2.5]), 1.0, 2.0) == Curves {
+  expect join_merging(along([0.0, 0.5, 1.0, 2.0, 2.5]), 1.0, 2.0) == Curves {
     chains: [along([1.0, 2.5])],
     merged: merges_along([(0.0, 1.0), (0.5, 1.0), (2.0, 2.5)]),
   }
@@ -61,14 +48,15 @@ test "a ring that's scanned twice becomes one loop" {
   ring.rotate_left(157)
   merged = ring
     .map(keeper => Merged { point: at(keeper.x + 0.01, keeper.y + 0.02), keeper })
-    .sorted_by(each => (each.point.x, each.point.y))
+    .sorted_by(each => place(each.point))
 
-  expect join(ring + merged.map(each => each.point), 0.1, 2.5) == Curves { loops: [ring], merged }
+  expect join_merging(ring + merged.map(each => each.point), 0.1, 2.5)
+    == Curves { loops: [ring], merged }
 }
 
 test "a ring that's two pixels thick becomes one loop" {
   pixels = square_of(-41, 83).filter(p => 39.0 * 39.0 <= p.x * p.x + p.y * p.y <= 41.0 * 41.0)
-  curves = join(pixels, 3.0, 8.0)
+  curves = join_merging(pixels, 3.0, 8.0)
   expect pixels.size == 496 and curves.merged.size == 432
   expect curves.loops.map(ring => (ring.size, ring[0])) == [(64, at(-40.0, -6.0))]
   expect curves == Curves { loops: curves.loops, merged: curves.merged }
@@ -87,30 +75,30 @@ test "a bad merge distance is refused, after the other limits and before the coo
 test "a dense blob is merged into one point" {
   blob = square_of(0, 400)
   merged = blob[1..].map(point => Merged { point, keeper: at(0.0, 0.0) })
-  expect join(blob, 600.0, 1500.0) == Curves { strays: [at(0.0, 0.0)], merged }
+  expect join_merging(blob, 600.0, 1500.0) == Curves { strays: [at(0.0, 0.0)], merged }
 }
 
 test "the merge distance is 0 by default, which merges nothing, whatever its sign" {
   expect Limits { max_gap: 1.0 }.merge_distance == 0.0
 
   pair = along([0.0, 5e-324])
-  expect join(pair, each(0.0, -0.0), 1.0) == Curves { chains: [pair] }
+  expect join_merging(pair, each(0.0, -0.0), 1.0) == Curves { chains: [pair] }
 }
 
 test "the merge distance has no tolerance" {
-  expect join(along([0.7, 0.8]), 0.1, 1.0) == Curves { chains: [along([0.7, 0.8])] }
-  expect join(along([0.1, 0.2]), 0.1, 1.0).merged == merges_along([(0.2, 0.1)])
+  expect join_merging(along([0.7, 0.8]), 0.1, 1.0) == Curves { chains: [along([0.7, 0.8])] }
+  expect join_merging(along([0.1, 0.2]), 0.1, 1.0).merged == merges_along([(0.2, 0.1)])
 }
 
 test "a merge distance at or over the gap limit leaves nothing to link" {
-  expect join(along([0.0, 1.0, 2.0, 3.0]), 1.0, each(1.0, 0.5))
+  expect join_merging(along([0.0, 1.0, 2.0, 3.0]), 1.0, each(1.0, 0.5))
     == Curves { strays: along([1.0, 3.0]), merged: merges_along([(0.0, 1.0), (2.0, 1.0)]) }
 }
 
 test "two points whose distance overflows aren't close" {
   far = F64.max_value()
-  expect join(along([-far, far]), far, 1.0) == Curves { strays: along([-far, far]) }
-  expect join(along([0.0, far]), far, 1.0).merged == merges_along([(far, 0.0)])
+  expect join_merging(along([-far, far]), far, 1.0) == Curves { strays: along([-far, far]) }
+  expect join_merging(along([0.0, far]), far, 1.0).merged == merges_along([(far, 0.0)])
 }
 
 test "converting a result converts the merged points and their keepers" {

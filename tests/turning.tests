@@ -4,19 +4,20 @@
 import dots { Conflict, Limits, Point }
 import math { tau }
 import random
+import ./points { turned }
+import ./results { links_of }
 
 // A result without its order, which goes by x and y.
 data Findings { links: Set<(Int, Int)>, marks: Set<(Int, Int, Conflict)> }
 
 fn findings(points: [Point], limits: Limits) -> Findings {
   curves = dots.join_indexes(points, limits)
-  routes = curves.chains + curves.loops.map(ring => ring + [ring[0]])
-  steps = routes.flat_map(route => List.filled_by(route.size - 1, i => (route[i], route[i + 1])))
+  links = links_of(curves).map(((a, b)) => (min(a, b), max(a, b)))
   marks = curves.junctions.flat_map(each => {
     each.rivals.map(rival => (each.point, rival.point, rival.conflict))
   })
 
-  Findings { links: Set.of(steps.map(((a, b)) => (min(a, b), max(a, b)))), marks: Set.of(marks) }
+  Findings { links: Set.of(links), marks: Set.of(marks) }
 }
 
 test "a scatter has the same links and junctions when it's turned or mirrored" (seed: u32) {
@@ -26,11 +27,6 @@ test "a scatter has the same links and junctions when it's turned or mirrored" (
   angle = tau * rng.float()
 
   mirrored = points.map(point => Point { x: -point.x, y: point.y })
-  turned = points.map(point => Point {
-    x: point.x * angle.cos() - point.y * angle.sin(),
-    y: point.x * angle.sin() + point.y * angle.cos(),
-  })
-
   expect findings(mirrored, limits) == findings(points, limits)
-  expect findings(turned, limits) == findings(points, limits)
+  expect findings(points.map(point => turned(point, angle)), limits) == findings(points, limits)
 }
