@@ -1,11 +1,15 @@
-// Checks the rules in NOTES.md on scatters that are full of ties, repeats and points in line. The
-// checks use whole numbers, and share no geometry with the package.
+// Checks the rules in NOTES.md on whole numbers, in scatters that are full of ties, repeats and
+// points in line.
 
 import dots { Curves, Limits }
-import math { pi }
 import random
+import ./checks { Slack, is_rising }
 import ./pixel_geometry { Cell, Pixel, squared_distance }
-import ./results { kept_of, links_of }
+import ./results { kept_of }
+
+// Among small whole numbers, no length or turn is only just over a limit. So this allows only for
+// the check's own rounding of a turn.
+const slack = Slack { gap_fraction: 0.0, turn_degrees: 1e-12 }
 
 const gaps: List<Int> = [1, 2, 5, 1000]
 const turns: List<Int> = [0, 30, 45, 60, 90, 135, 180]
@@ -19,85 +23,12 @@ fn join_pixels(pixels: [Pixel], gap: Int, turn: Int, scale: F64 = 1.0) -> Curves
   )
 }
 
-fn expect_each_point_once(pixels: [Pixel], curves: Curves<Pixel>) {
-  placed = kept_of(curves)
-  expect Set.of(placed) == Set.of(pixels) and placed.size == Set.of(pixels).size
-  expect placed.size + curves.duplicates.size == pixels.size
-  expect curves.duplicates.all(each => each.point == each.original)
-  expect curves.chains.all(chain => chain.size >= 2) and curves.loops.all(ring => ring.size >= 3)
-}
-
-fn expect_sound_links(curves: Curves<Pixel>, gap: Int) {
-  links = links_of(curves)
-  for i, (a, b) in links {
-    expect squared_distance(a, b) <= gap * gap
-    for (c, d) in links[..i] { expect not pixel_geometry.segments_cross(a, b, c, d) }
-  }
-}
-
-fn expect_gentle_turns(curves: Curves<Pixel>, turn: Int) {
-  for route in curves.chains + curves.loops.map(ring => ring + ring[..2]) {
-    for i in 2..route.size {
-      (a, b, c) = (route[i - 2], route[i - 1], route[i])
-      along = (b.x - a.x) * (c.x - b.x) + (b.y - a.y) * (c.y - b.y)
-      lengths = F64(squared_distance(a, b) * squared_distance(b, c)).sqrt()
-      expect F64(along) / lengths >= (F64(turn) * pi / 180.0).cos() - 1e-12
-    }
-  }
-}
-
-fn expect_standard_order(curves: Curves<Pixel>) {
-  expect curves.chains.all(chain => place(chain[0]) < place(chain[chain.size - 1]))
-  expect curves.chains.map(chain => place(chain[0])).is_sorted()
-  expect curves.loops.map(ring => place(ring[0])).is_sorted()
-    and curves.strays.map(place).is_sorted()
-  expect curves.duplicates.map(each => place(each.point)).is_sorted()
-
-  // A point has only one junction, which names each rival once.
-  expect is_rising(curves.junctions.map(each => each.point))
-  expect curves.junctions.all(each => is_rising(each.rivals.map(rival => rival.point)))
-  for ring in curves.loops {
-    expect ring.map(place).min() == place(ring[0])
-
-    areas =
-      List.filled_by(ring.size - 1, i => pixel_geometry.signed_area(ring[0], ring[i], ring[i + 1]))
-    expect areas.sum() > 0
-  }
-}
-
-// A junction's rivals are in reach and not linked to it, and what it says of them is true.
-fn expect_true_junctions(curves: Curves<Pixel>, gap: Int) {
-  links = links_of(curves)
-  for junction in curves.junctions {
-    at = junction.point
-    linked = links.filter_map(((a, b)) => if a == at { b } else if b == at { a } else { none })
-    expect not junction.rivals.is_empty()
-    for rival in junction.rivals {
-      expect 0 < squared_distance(at, rival.point) <= gap * gap and not linked.has(rival.point)
-      expect match rival.conflict {
-        :branch => linked.size == 2
-        :sharp_turn => linked.size == 1
-        :crossing => links.any(((a, b)) => pixel_geometry.segments_cross(at, rival.point, a, b))
-      }
-    }
-  }
-}
-
-fn place(pixel: Pixel) -> (Int, Int) { (pixel.x, pixel.y) }
-
-fn is_rising(pixels: [Pixel]) -> Bool {
-  every i in 1..pixels.size { place(pixels[i - 1]) < place(pixels[i]) }
-}
-
-fn expect_rules(pixels: [Pixel], seed: u32, scale: F64 = 1.0) {
+fn expect_linking_rules(pixels: [Pixel], seed: u32, scale: F64 = 1.0) {
   var rng = random.new(seed)
   (gap, turn) = (gaps[rng.below(gaps.size)], turns[rng.below(turns.size)])
   curves = join_pixels(pixels, gap, turn, scale)
-  expect_each_point_once(pixels, curves)
-  expect_sound_links(curves, gap)
-  expect_gentle_turns(curves, turn)
-  expect_standard_order(curves)
-  expect_true_junctions(curves, gap)
+  limits = Limits { max_gap: F64(gap), max_turn_degrees: F64(turn) }
+  checks.expect_rules(pixels.map(Pixel.point), limits, curves.map(Pixel.point), slack)
 
   var shuffled = copy pixels
   rng.shuffle(edit shuffled)
@@ -117,7 +48,7 @@ fn expect_merging_rules(pixels: [Pixel], seed: u32, pinned: [Pixel] = []) {
   listed = kept + curves.merged.map(each => each.point)
   expect Set.of(listed) == Set.of(pixels) and listed.size == Set.of(pixels).size
   expect curves.duplicates == join_pixels(pixels, gap, turn).duplicates
-  expect is_rising(curves.merged.map(each => each.point))
+  expect is_rising(curves.merged.map(each => each.point.point()))
   for each in curves.merged {
     expect kept.has(each.keeper)
     expect squared_distance(each.point, each.keeper) <= distance * distance
@@ -133,7 +64,7 @@ fn expect_merging_rules(pixels: [Pixel], seed: u32, pinned: [Pixel] = []) {
   }
 
   expect Curves { ..curves, duplicates: [], merged: [] } == join_pixels(kept, gap, turn)
-  expect_rules(kept, seed)
+  expect_linking_rules(kept, seed)
 
   var shuffled = copy pixels
   rng.shuffle(edit shuffled)
@@ -148,10 +79,12 @@ fn scatter(seed: u32, count: Size) -> List<Pixel> {
 }
 
 test "the rules hold on a small grid" (cells: List<Cell>, seed: u32) {
-  expect_rules(cells.map(cell => cell.pixel()), seed)
+  expect_linking_rules(cells.map(cell => cell.pixel()), seed)
 }
 
-test "the rules hold on larger scatters" (seed: u32) { expect_rules(scatter(seed, 150), seed) }
+test "the rules hold on larger scatters" (seed: u32) {
+  expect_linking_rules(scatter(seed, 150), seed)
+}
 
 test "the rules hold on a small grid that's merged" (cells: List<Cell>, seed: u32) {
   expect_merging_rules(cells.map(cell => cell.pixel()), seed)
@@ -177,7 +110,7 @@ test "the rules hold on larger scatters that are pinned" (seed: u32) {
 
 test "the rules hold for huge and tiny coordinates" (seed: u32) {
   for exponent in [-1000, -520, 520, 1019] {
-    expect_rules(scatter(seed, 25), seed, 1.0.ldexp(exponent))
+    expect_linking_rules(scatter(seed, 25), seed, 1.0.ldexp(exponent))
   }
 }
 
@@ -187,7 +120,7 @@ test "the rules hold for every set of points on a 3 by 3 grid" {
       .filled_by(9, i => i)
       .filter(i => (chosen >> i) & 1 == 1)
       .map(i => Pixel { x: i / 3, y: i % 3 })
-    for seed in 0..4 { expect_rules(pixels, u32(4 * chosen + seed)) }
+    for seed in 0..4 { expect_linking_rules(pixels, u32(4 * chosen + seed)) }
   }
 }
 
