@@ -1,36 +1,15 @@
 // Joins large inputs of several kinds, checks what comes back, and prints the time that each took.
 // Its one argument is the number of points in each, which has to be 9 or more.
 
-import dots { Curves, Limits, Point }
+import dots { Limits, Point }
 import math { tau }
 import random
+import ./timing { Timer }
 
-data WrongCurves { input: Text }
+const timer = Timer { shuffles: true }
 
 fn polar(radius: F64, angle: F64) -> Point {
   Point { x: radius * angle.cos(), y: radius * angle.sin() }
-}
-
-fn run(
-  name: Str,
-  take points: List<Point>,
-  limits: Limits,
-  pins: [Point] = [],
-  is_right: fn(Curves<Int>) -> Bool,
-) {
-  var rng = random.new(1)
-  rng.shuffle(edit points)
-
-  start = Clock.monotonic()
-  curves = dots.join_indexes(points, limits, pins)
-  Console.print("{name}: {(Clock.monotonic() - start).ms()} ms")
-
-  placed = curves.chains.sum(chain => chain.size)
-    + curves.loops.sum(ring => ring.size)
-    + curves.strays.size
-  if placed + curves.duplicates.size + curves.merged.size != points.size or not is_right(curves) {
-    fail WrongCurves { input: name }
-  }
 }
 
 fn main() {
@@ -45,35 +24,40 @@ fn main() {
     Point { x: spot.x + 10.0 * F64(ring % 200), y: spot.y + 10.0 * F64(ring / 200) }
   })
 
-  run("small rings", rings, anywhere, curves => curves.loops.size == count / 25)
+  timer.run("small rings", rings, anywhere, curves => curves.loops.size == count / 25)
 
   circle = List.filled_by(count, i => polar(1.0, tau * F64(i) / F64(count)))
-  run("a circle and its center", circle + [Point { x: 0.0, y: 0.0 }], anywhere, curves => {
+  timer.run("a circle and its center", circle + [Point { x: 0.0, y: 0.0 }], anywhere, curves => {
     curves.loops.size == 1 and curves.strays.size == 1
   })
 
   hatching =
     List.filled_by(count, i => Point { x: F64(i % side + 3 * (i / side)), y: F64(i % side) })
-  run("slanted lines", hatching, anywhere, curves => curves.chains.size == side)
+  timer.run("slanted lines", hatching, anywhere, curves => curves.chains.size == side)
 
   ladder = List.filled_by(count, i => Point { x: F64(i / 2), y: 0.5 * F64(i % 2) })
-  run("two close lines", ladder, anywhere, curves => curves.chains.size == 2)
+  timer.run("two close lines", ladder, anywhere, curves => curves.chains.size == 2)
 
   lattice = List.filled_by(count, i => Point { x: F64(i % side), y: F64(i / side) })
-  run("a lattice", lattice, near, curves => curves.junctions.size >= (side - 2).pow(2))
+  timer.run("a lattice", lattice, near, curves => curves.junctions.size >= (side - 2).pow(2))
 
   noise =
     List.filled_by(count, _ => Point { x: rng.float() * F64(side), y: rng.float() * F64(side) })
-  run("noise", noise, near, _ => true)
-  run("noise, with no gap limit", noise, anywhere, _ => true)
-  run(
+  timer.run("noise", noise, near, _ => true)
+  timer.run("noise, with no gap limit", noise, anywhere, _ => true)
+  timer.run(
     "noise, with no gap limit and slight turns",
     noise,
     Limits { ..anywhere, max_turn_degrees: 1.0 },
     _ => true,
   )
-  run("noise, with no limits", noise, Limits { ..anywhere, max_turn_degrees: 180.0 }, _ => true)
-  run(
+  timer.run(
+    "noise, with no limits",
+    noise,
+    Limits { ..anywhere, max_turn_degrees: 180.0 },
+    _ => true,
+  )
+  timer.run(
     "one position",
     List.filled(count, Point { x: 1.0, y: 1.0 }),
     near,
@@ -90,32 +74,32 @@ fn run_merging(side: Int, circle: [Point], lattice: [Point], noise: [Point]) {
     Point { x: F64(i % side / 2), y: 20.0 * F64(i / side) + 0.1 * F64(i % side % 2) }
   })
 
-  run("doubled strokes, merged", strokes, merging(2.5), curves => {
+  timer.run("doubled strokes, merged", strokes, merging(2.5), curves => {
     curves.loops.is_empty() and curves.chains.size + curves.strays.size == side
   })
 
-  run("doubled strokes, pinned", strokes, merging(2.5), pins_among(strokes), curves => {
+  timer.run("doubled strokes, pinned", strokes, merging(2.5), pins_among(strokes), curves => {
     curves.loops.is_empty() and curves.chains.size + curves.strays.size == side
   })
 
-  run("noise, barely merged", noise, Limits { max_gap: 2.0, merge_distance: 0.01 }, _ => true)
-  run("a blob, merged whole", lattice, merging(1.5 * F64(side)), curves => {
+  timer.run("noise, barely merged", noise, Limits { max_gap: 2.0, merge_distance: 0.01 }, _ => true)
+  timer.run("a blob, merged whole", lattice, merging(1.5 * F64(side)), curves => {
     curves.strays.size == 1 and curves.merged.size == lattice.size - 1
   })
 
   // Every pin is close to every point.
-  run("a blob, pinned", lattice, merging(1.5 * F64(side)), pins_among(lattice), curves => {
+  timer.run("a blob, pinned", lattice, merging(1.5 * F64(side)), pins_among(lattice), curves => {
     curves.strays.size == 1 and curves.merged.size == lattice.size - 1
   })
 
   // These are the slow cases, since the edge of each point's reach runs through many others.
-  run("a blob, merged in parts", noise, merging(0.4 * F64(side)), curves => {
+  timer.run("a blob, merged in parts", noise, merging(0.4 * F64(side)), curves => {
     not curves.merged.is_empty()
   })
 
   speck = noise.map(point => Point { x: 1e-12 * point.x, y: 1e-12 * point.y })
   half = circle.size / 2
-  run(
+  timer.run(
     "a tiny blob, just in reach of an arc",
     speck[..half] + circle[half..],
     merging(1.0),

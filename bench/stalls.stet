@@ -1,29 +1,19 @@
 // Joins inputs that lie along slanting lines, which upright rectangles fit badly. Each has to give
 // the right answer within the time limit. The one argument is a seed for those that are drawn.
 
-import dots { Curves, Limits, Point }
+import dots { Limits, Point }
 import math { tau }
 import random
+import ./timing { Timer }
 
-const time_limit = 10s
-
-data TooSlow { input: Text }
-data WrongCurves { input: Text }
-
-fn run(name: Str, points: [Point], limits: Limits, is_right: fn(Curves<Int>) -> Bool) {
-  start = Clock.monotonic()
-  curves = dots.join_indexes(points, limits)
-  time = Clock.monotonic() - start
-  Console.print("{name}: {time.ms()} ms")
-  if not is_right(curves) { fail WrongCurves { input: name } }
-  if time > time_limit { fail TooSlow { input: name } }
-}
+// The points aren't shuffled, since one answer is checked by their indexes.
+const timer = Timer { shuffles: false, time_limit: 10s }
 
 // Rounding bends this line by more than the turn limit, so it comes back in pieces.
 fn run_map_line() {
   points = List.filled_by(100_000, i => Point { x: 5e6 + 0.1 * F64(i), y: 0.3 * F64(i) })
   limits = Limits { max_gap: F64.infinity(), max_turn_degrees: 0.0 }
-  run("a line in map coordinates", points, limits, curves => {
+  timer.run("a line in map coordinates", points, limits, curves => {
     curves.chains.size == 39_999 and curves.strays.size == 3 and curves.junctions.size == 40_000
   })
 }
@@ -42,7 +32,7 @@ fn run_drawn_lines(edit rng: random.Rng) {
 
         name = "a line from {origin}, with jitter {jitter} and turns of {max_turn_degrees}"
         limits = Limits { max_gap: F64.infinity(), max_turn_degrees }
-        run(
+        timer.run(
           name,
           points,
           limits,
@@ -58,7 +48,7 @@ fn run_facing_strokes() {
   first = List.filled_by(count, i => Point { x: 5e-11 * F64(i), y: 5e-11 * F64(i) })
   second = first.map(point => Point { x: point.x + h, y: point.y - h })
   limits = Limits { max_gap: 3.0, merge_distance: 1.0 }
-  run("two strokes, the merge distance apart", first + second, limits, curves => {
+  timer.run("two strokes, the merge distance apart", first + second, limits, curves => {
     curves.chains == [[215, count + 429]] and curves.merged.size == 319_998
   })
 }
@@ -82,7 +72,7 @@ fn run_drawn_strokes(edit rng: random.Rng) {
 
         name = "two strokes {apart} apart, with spacing {spacing} and bend {bend}"
         limits = Limits { max_gap: 3.0 * scale, merge_distance: scale }
-        run(name, points, limits, curves => curves.chains.map(chain => chain.size) == [2])
+        timer.run(name, points, limits, curves => curves.chains.map(chain => chain.size) == [2])
       }
     }
   }
