@@ -23,9 +23,8 @@ pub spec fn Bounds.covers(self, other: Bounds) -> Bool {
 // False if it's inside out, or has a NaN.
 pub spec fn Bounds.is_valid(self) -> Bool { @low.x <= @high.x and @low.y <= @high.y }
 
-pub fn Bounds.around(a: Point, b: Point) -> Bounds {
-  Bounds { low: a, high: a }.union(Bounds { low: b, high: b })
-}
+pub fn Bounds.at(point: Point) -> Bounds { Bounds { low: point, high: point } }
+pub fn Bounds.around(a: Point, b: Point) -> Bounds { Bounds.at(a).union(Bounds.at(b)) }
 
 pub fn Bounds.union(self, other: Bounds) -> Bounds {
   Bounds {

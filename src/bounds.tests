@@ -2,7 +2,7 @@
 test "the rectangle of one point is just as far away as the point" (a: Point, b: Point) {
   if not (a.is_finite() and b.is_finite()) { return }
   for from in [b, Point { x: a.x, y: b.y }, Point { x: b.x, y: a.y }] {
-    expect Bounds.around(a, a).distance_to(from) == geometry.distance(a, from)
+    expect Bounds.at(a).distance_to(from) == geometry.distance(a, from)
   }
 }
 

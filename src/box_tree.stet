@@ -1,5 +1,6 @@
-// A set of rectangles, arranged so that a search looks at few of them. Each node splits its
-// rectangles in half by count, so the tree is balanced however they're spread.
+// A set of rectangles, arranged so that a search looks at few of them. Each starts as a point, and
+// may grow. A node splits its rectangles in half by count, so the tree is balanced however they're
+// spread.
 
 part crowds, point_tree
 
@@ -12,6 +13,11 @@ import ./strips { Strip }
 const leaf_size = 8
 
 pub data Entry { id: Int, bounds: Bounds }
+
+// Whether its rectangle is just the point that its id names.
+pub spec fn Entry.is_at(self, points: [Point]) -> Bool {
+  0 <= @id < points.size and identical(@bounds, Bounds.at(points[@id]))
+}
 
 // A node holds entries[start..end]. If it has children, the first is the next node.
 type Node { bounds: Bounds, start: Size, end: Size, second_child: Int = 0 }
@@ -27,7 +33,7 @@ pub type BoxTree { pub readonly entries: List<Entry>, nodes: List<Node> }
   }
   claim every node in @nodes { node.covers(@entries) }
 
-pub spec fn are_valid(entries: [Entry]) -> Bool {
+spec fn are_valid(entries: [Entry]) -> Bool {
   every entry in entries { entry.bounds.is_valid() }
 }
 
@@ -60,12 +66,26 @@ spec fn is_split(nodes: [Node], index: Int) -> Bool {
     and every i in index + 1..second { nodes[i].end <= nodes[second].start }
 }
 
-pub fn BoxTree.new(take entries: List<Entry>) -> BoxTree {
-  proved require are_valid(entries)
+// Makes an entry for each point whose index `includes` takes. That index is the entry's id.
+pub fn BoxTree.new(points: [Point], includes: fn(Int) -> Bool) -> BoxTree {
+  proved require geometry.are_finite(points)
 
-  claim is_permutation(result.entries, entries)
+  claim every entry in result.entries { entry.is_at(points) }
+  claim every id in 0..points.size {
+    answer(includes, id) == false or any entry in result.entries { entry.id == id }
+  }
 
-  var nodes = List<Node>()
+  var entries = List<Entry>(), nodes = List<Node>()
+  entries.reserve(points.size)
+  for id, point in points {
+    invariant every entry in entries { entry.is_at(points) }
+    invariant every each in 0..id {
+      answer(includes, each) == false or any entry in entries { entry.id == each }
+    }
+
+    if includes(id) { entries.push(Entry { id, bounds: Bounds.at(point) }) }
+  }
+
   if not entries.is_empty() { add_node(edit nodes, edit entries, 0, entries.size) }
   BoxTree { entries, nodes }
 }
@@ -247,53 +267,4 @@ fn BoxTree.visit_under(self, index: Int, may_hold: fn(Bounds) -> Bool, found: fn
     // allow(may-not-terminate): the tree is balanced, so it's under 64 levels deep.
     if may_hold(@nodes[child].bounds) { @visit_under(child, may_hold, found) }
   }
-}
-
-pub fn Entry.is_close(self, from: Point, reach: Reach) -> Bool { reach.spans(from, @bounds.low) }
-
-// Returns the ids of the entries that are close to `from`, in no particular order. The entries have
-// to be points.
-pub fn BoxTree.close_to(self, from: Point, reach: Reach) -> List<Int> {
-  proved require from.is_finite()
-
-  claim every id in result {
-    any entry in @entries { entry.id == id and entry.is_close(from, reach) }
-  }
-
-  claim every entry in @entries {
-    if entry.bounds.low.is_finite() and entry.is_close(from, reach) { result.has(entry.id) }
-  }
-
-  var ids = List<Int>()
-  if not @nodes.is_empty() { @gather_under(0, from, reach, edit ids) }
-  ids
-}
-
-fn BoxTree.gather_under(self, index: Int, from: Point, reach: Reach, edit ids: List<Int>) {
-  proved require from.is_finite()
-
-  claim every id in old ids { ids.has(id) }
-  claim every id in ids {
-    (old ids).has(id) or any entry in @entries { entry.id == id and entry.is_close(from, reach) }
-  }
-
-  claim every slot in @nodes[index].start..@nodes[index].end {
-    if @entries[slot].bounds.low.is_finite() and @entries[slot].is_close(from, reach) {
-      ids.has(@entries[slot].id)
-    }
-  }
-
-  node = @nodes[index]
-  if not reach.may_span(from, node.bounds) { return }
-  if node.is_leaf() {
-    for slot in node.start..node.end {
-      if @entries[slot].is_close(from, reach) { ids.push(@entries[slot].id) }
-    }
-
-    return
-  }
-
-  // allow(may-not-terminate): the tree is balanced, so it's under 64 levels deep.
-  @gather_under(index + 1, from, reach, edit ids)
-  @gather_under(node.second_child, from, reach, edit ids)
 }

@@ -7,24 +7,24 @@ fn random_pixels(edit rng: random.Rng, count: Size) -> List<Pixel> {
   List.filled_by(count, _ => Pixel { x: rng.below(30), y: rng.below(30) })
 }
 
-fn tree_of(boxes: [Bounds]) -> BoxTree {
-  BoxTree(List.filled_by(boxes.size, id => Entry { id, bounds: boxes[id] }))
-}
-
-fn point_tree_of(points: [Point]) -> PointTree {
-  PointTree(tree_of(points.map(point => Bounds.around(point, point))))
-}
-
 // Returns those of `ids` that are nearest to `from`, by trying them all.
 fn scan(pixels: [Pixel], ids: [Int], from: Pixel) -> List<Int> {
   least = ids.map(id => squared_distance(from, pixels[id])).min()
   ids.filter(id => squared_distance(from, pixels[id]) == least)
 }
 
+test "a tree holds just the points that it's told to include" (seed: u32, count: u8) {
+  var rng = random.new(seed)
+  points = random_pixels(edit rng, count).map(pixel => pixel.point())
+  wanted = List.filled_by(count, id => Entry { id, bounds: Bounds.at(points[id]) })
+  expect BoxTree(points, id => id % 3 != 0).entries.sorted_by(entry => entry.id)
+    == wanted.filter(entry => entry.id % 3 != 0)
+}
+
 test "a search finds all the nearest points in reach" (seed: u32, count: u8, reach: u8) {
   var rng = random.new(seed)
   pixels = random_pixels(edit rng, count)
-  tree = point_tree_of(pixels.map(pixel => pixel.point()))
+  tree = PointTree(pixels.map(pixel => pixel.point()), _ => true)
   for from in random_pixels(edit rng, 5) {
     wanted = List
       .filled_by(count, id => id)
@@ -38,7 +38,7 @@ test "a search finds all the nearest points in reach" (seed: u32, count: u8, rea
 test "a cone hides no point that's within its turn" (seed: u32) {
   var rng = random.new(seed)
   pixels = random_pixels(edit rng, 150)
-  tree = point_tree_of(pixels.map(pixel => pixel.point()))
+  tree = PointTree(pixels.map(pixel => pixel.point()), _ => true)
   apex = Pixel { x: 15, y: 15 }
   from = Pixel { x: 15 + rng.between(1, 3) * (2 * rng.below(2) - 1), y: rng.between(12, 18) }
   for max_turn in [0.0, 10.0, 45.0, 90.0, 135.0, 179.0, 180.0] {
@@ -61,7 +61,7 @@ test "a search along a segment finds each one that it crosses" (seed: u32) {
     .map(a => (a, Pixel { x: a.x + rng.between(-4, 4), y: a.y + rng.between(-4, 4) }))
     .filter(((a, b)) => a != b)
 
-  var tree = tree_of(pairs.map(((a, _)) => Bounds.around(a.point(), a.point())))
+  var tree = BoxTree(pairs.map(((a, _)) => a.point()), _ => true)
   for slot in 0..pairs.size {
     (a, b) = pairs[tree.entries[slot].id]
     tree.grow(slot, Bounds.around(a.point(), b.point()))
@@ -80,7 +80,7 @@ test "a search along a segment finds each one that it crosses" (seed: u32) {
 test "a crowd is all the other points in reach" (seed: u32, count: u8) {
   var rng = random.new(seed)
   pixels = random_pixels(edit rng, count)
-  tree = point_tree_of(pixels.map(pixel => pixel.point()))
+  tree = PointTree(pixels.map(pixel => pixel.point()), _ => true)
   for distance in [0, 1, 5, rng.below(45)] {
     expect tree.crowds(Reach { distance: F64(distance) }) == pixels.map(from => {
       pixels.count(other => squared_distance(from, other) <= distance * distance) - 1
@@ -93,7 +93,7 @@ test "a cone hides no point that's just on its edge, at any turn" (seed: u32) {
   for _ in 0..500 {
     points = List.filled_by(3, _ => Point { x: rng.float(), y: rng.float() })
     cone = Cone(points[0], points[1], geometry.turn(points[0], points[1], points[2]) - 1e-9)
-    expect cone.may_meet(Bounds.around(points[2], points[2]))
+    expect cone.may_meet(Bounds.at(points[2]))
   }
 }
 
@@ -107,7 +107,7 @@ test "a cone hides no point of a slanting line that's just on its edge" (seed: u
   })
 
   points.dedup()
-  tree = point_tree_of(points)
+  tree = PointTree(points, _ => true)
   apex = rng.between(1, 20)
   from = points[[apex - 1, apex + 1][rng.below(2)]]
   for id, point in points {
@@ -133,7 +133,7 @@ test "a crowd is right on two slanting strokes that are just the reach apart" (s
     }
   })
 
-  tree = point_tree_of(points)
+  tree = PointTree(points, _ => true)
   expect tree.crowds(Reach { distance: scale }) == points.map(from => {
     points.count(other => geometry.distance(from, other) <= scale) - 1
   })

@@ -1,7 +1,7 @@
 // Remembers where the links run, so that a new one is compared only with those near it.
 
 import ./bounds { Bounds }
-import ./box_tree { BoxTree, Entry }
+import ./box_tree { BoxTree }
 import ./geometry { Point, Segment }
 
 // Each dot has a rectangle in the tree, which grows to cover its links. `slots` says where each dot
@@ -24,9 +24,7 @@ pub fn Crossings.new(dots: [Point]) -> Crossings {
 
   claim result.dot_count() == dots.size
 
-  entries = List.filled_by(dots.size, id => Entry { id, bounds: Bounds.around(dots[id], dots[id]) })
-  tree = BoxTree(entries)
-
+  tree = BoxTree(dots, _ => true)
   var slots = List.filled(dots.size, 0)
   for slot, entry in tree.entries {
     invariant every each in tree.entries[..slot] {

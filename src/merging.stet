@@ -1,7 +1,6 @@
 // Thins out dots that lie close together, by keeping some and merging the rest into those.
 
-import ./bounds { Bounds }
-import ./box_tree { BoxTree, Entry, PointTree }
+import ./box_tree { PointTree }
 import ./distinct
 import ./geometry { Point }
 import ./reach { Reach, closeness_is_mutual, zero_spans_no_gap }
@@ -120,12 +119,7 @@ fn find_keepers(dots: [Point], is_pinned: [Bool], reach: Reach) -> List<Int?> {
     }
   }
 
-  entries =
-    List.filled_by(dots.size, id => Entry { id, bounds: Bounds { low: dots[id], high: dots[id] } })
-  tree = PointTree(BoxTree(entries))
-  prove every entry in tree.boxes.entries {
-    0 <= entry.id < dots.size and identical(entry.bounds.low, dots[entry.id])
-  }
+  tree = PointTree(dots, _ => true)
 
   // The sort is stable, so equal crowds stay in order of position.
   crowds = tree.crowds(reach)
@@ -148,7 +142,7 @@ fn find_keepers(dots: [Point], is_pinned: [Bool], reach: Reach) -> List<Int?> {
     }
 
     if is_pinned[dot] and keepers[dot] is none {
-      keep(dot, tree.boxes.close_to(dots[dot], reach), edit keepers, dots, reach)
+      keep(dot, tree.close_to(dots, dot, reach), edit keepers, dots, reach)
     }
   }
 
@@ -166,7 +160,7 @@ fn find_keepers(dots: [Point], is_pinned: [Bool], reach: Reach) -> List<Int?> {
     }
 
     if keepers[dot] is none {
-      keep(dot, tree.boxes.close_to(dots[dot], reach), edit keepers, dots, reach)
+      keep(dot, tree.close_to(dots, dot, reach), edit keepers, dots, reach)
     }
   }
 

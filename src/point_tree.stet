@@ -3,11 +3,24 @@
 part of box_tree
 
 // `strips` is in the order of the nodes.
-pub type PointTree { pub readonly boxes: BoxTree, strips: List<Strip> }
+pub type PointTree { boxes: BoxTree, strips: List<Strip> }
 
-pub fn PointTree.new(take boxes: BoxTree) -> PointTree {
-  claim identical(result.boxes, boxes)
+// Whether it holds all of `points`, each with its index as its id, and nothing else.
+pub spec fn PointTree.holds_just(self, points: [Point]) -> Bool {
+  (every entry in @boxes.entries { entry.is_at(points) }) and every id in 0..points.size {
+    any entry in @boxes.entries { entry.id == id }
+  }
+}
 
+// Holds each point whose index `includes` takes. That index is the point's id.
+pub fn PointTree.new(points: [Point], includes: fn(Int) -> Bool) -> PointTree {
+  proved require geometry.are_finite(points)
+
+  claim if every id in 0..points.size { answer(includes, id) != false } {
+    result.holds_just(points)
+  }
+
+  boxes = BoxTree(points, includes)
   var strips = boxes.nodes.map(node => Strip.at(node.bounds.low)), parts = List<Strip>()
 
   // A node's children come after it.
@@ -24,6 +37,8 @@ pub fn PointTree.new(take boxes: BoxTree) -> PointTree {
 
   PointTree { boxes, strips }
 }
+
+fn PointTree.point_at(self, slot: Int) -> Point { @boxes.entries[slot].bounds.low }
 
 // The nearest entries that a search has found so far, which are all `distance` away.
 type Nearest { from: Point, distance: F64, ids: List<Int> = [] }
@@ -83,4 +98,50 @@ fn PointTree.search_under(
 
 fn PointTree.is_outside(self, index: Int, cone: Cone) -> Bool {
   not (cone.may_meet(@boxes.nodes[index].bounds) and cone.may_meet_strip(@strips[index]))
+}
+
+// Returns the ids of the points that are close to points[id], in no particular order. The tree has
+// to hold all of `points`.
+pub fn PointTree.close_to(self, points: [Point], id: Int, reach: Reach) -> List<Int> {
+  proved require geometry.are_finite(points), @holds_just(points), 0 <= id < points.size
+
+  claim every other in result { reach.spans_between(points, id, other) }
+  claim every other in 0..points.size {
+    if reach.spans_between(points, id, other) { result.has(other) }
+  }
+
+  var ids = List<Int>()
+  @gather_under(0, points[id], reach, edit ids)
+  ids
+}
+
+fn PointTree.gather_under(self, index: Int, from: Point, reach: Reach, edit ids: List<Int>) {
+  proved require from.is_finite()
+
+  claim every id in old ids { ids.has(id) }
+  claim every id in ids {
+    (old ids).has(id) or any slot in 0..@boxes.entries.size {
+      @boxes.entries[slot].id == id and reach.spans(from, @point_at(slot))
+    }
+  }
+
+  claim every slot in @boxes.nodes[index].start..@boxes.nodes[index].end {
+    if @point_at(slot).is_finite() and reach.spans(from, @point_at(slot)) {
+      ids.has(@boxes.entries[slot].id)
+    }
+  }
+
+  node = @boxes.nodes[index]
+  if not reach.may_span(from, node.bounds) { return }
+  if node.is_leaf() {
+    for slot in node.start..node.end {
+      if reach.spans(from, @point_at(slot)) { ids.push(@boxes.entries[slot].id) }
+    }
+
+    return
+  }
+
+  // allow(may-not-terminate): the tree is balanced, so it's under 64 levels deep.
+  @gather_under(index + 1, from, reach, edit ids)
+  @gather_under(node.second_child, from, reach, edit ids)
 }

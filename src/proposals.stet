@@ -1,8 +1,8 @@
 // Each dot proposes links: to its nearest neighbor, and to the nearest on the opposite side.
 
 import ./agreement { Onward, Proposal, Rated }
-import ./bounds { Bounds, Cone }
-import ./box_tree { BoxTree, Entry, PointTree }
+import ./bounds { Cone }
+import ./box_tree { PointTree }
 import ./limits { Limits }
 import ./links { Links, Pair }
 
@@ -10,12 +10,7 @@ import ./links { Links, Pair }
 // better. Only dots with room for a link take part. They pass over a link that wouldn't fit with
 // those already made, and one that's been `tried`.
 pub fn ranked(links: Links, tried: Set<Pair>) -> List<Rated> {
-  var entries = List<Entry>()
-  for id, dot in links.dots {
-    if links.has_room(id) { entries.push(Entry { id, bounds: Bounds.around(dot, dot) }) }
-  }
-
-  search = Search { links, tried, tree: PointTree(BoxTree(entries)) }
+  search = Search { links, tried, tree: PointTree(links.dots, dot => links.has_room(dot)) }
   proposals = tally(search.votes())
   var rated = agreement.rate(links, proposals)
   bypasses = search.bypasses(rated)

@@ -20,7 +20,7 @@ test "what's said of a rectangle at the very limit is true of its corners" {
     angle = 1.5 * rng.float()
     low = Point { x: reach.distance * angle.cos(), y: reach.distance * angle.sin() }
     high = Point { ..low, x: low.x.nextafter(F64.infinity()) }
-    (here, there) = (Bounds.around(origin, origin), Bounds.around(low, high))
+    (here, there) = (Bounds.at(origin), Bounds.around(low, high))
     for corner in [low, high] {
       if reach.spans_all(here, there) { expect reach.spans(origin, corner) }
       if reach.spans_none(here, there) { expect not reach.spans(origin, corner) }

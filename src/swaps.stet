@@ -1,8 +1,8 @@
 // Finds where two outlines may cross, though their curves turn aside. There the ends of two links
 // could swap partners, and give two new links that cross and are straighter at all four ends.
 
-import ./bounds { Bounds, Cone }
-import ./box_tree { BoxTree, Entry }
+import ./bounds { Cone }
+import ./box_tree { BoxTree }
 import ./geometry
 import ./links { Links, Pair }
 import ./reach { Reach }
@@ -38,12 +38,7 @@ fn Bend.prefers(self, partner: Int, bearing: F64) -> Bool {
 // Returns the new links of every such swap, some of them more than once.
 pub fn find(links: Links) -> List<Pair> {
   bends = List.filled_by(links.dots.size, dot => bend_at(links, dot))
-  var entries = List<Entry>()
-  for id, dot in links.dots {
-    if bends[id] is not none { entries.push(Entry { id, bounds: Bounds.around(dot, dot) }) }
-  }
-
-  search = Search { links, bends, tree: BoxTree(entries) }
+  search = Search { links, bends, tree: BoxTree(links.dots, dot => bends[dot] is not none) }
   var pairs = List<Pair>()
 
   // In the tree's order, each search runs through much the same nodes as the last.
