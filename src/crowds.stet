@@ -3,6 +3,11 @@
 
 part of box_tree
 
+// Two strips are only compared if their rectangles are over this many times as long as the sum of
+// their radii. Wider ones seldom settle what the rectangles didn't, so trying them slows a blob
+// down. The number changes no answer, and needn't be exact: 2 and 32 take about the same time.
+const least_slenderness = 8.0
+
 // Returns how many other entries are close to each one, by its id. The ids have to count up from
 // 0.
 pub fn PointTree.crowds(self, reach: Reach) -> List<Int> {
@@ -59,7 +64,8 @@ fn PointTree.count_between(self, a: Int, b: Int, reach: Reach, edit tally: Tally
 
   // Two slanting strokes may be wholly in or out of reach, though their rectangles aren't.
   (one, other) = (@strips[a], @strips[b])
-  if 8.0 * (one.radius + other.radius) < max(first.bounds.extent(), second.bounds.extent()) {
+  extent = max(first.bounds.extent(), second.bounds.extent())
+  if least_slenderness * (one.radius + other.radius) < extent {
     distances = one.distances_to(other)
     if distances.least > reach.distance { return }
     if distances.most <= reach.distance { return tally.add(first, second) }
@@ -92,6 +98,5 @@ fn PointTree.count_around(self, slot: Size, index: Int, reach: Reach, edit tally
 }
 
 fn PointTree.count_pair(self, slot: Size, other: Size, reach: Reach, edit tally: Tally) {
-  (a, b) = (@leaf_of(slot), @leaf_of(other))
-  if reach.spans(a.bounds.low, b.bounds.low) { tally.add(a, b) }
+  if reach.spans(@point_at(slot), @point_at(other)) { tally.add(@leaf_of(slot), @leaf_of(other)) }
 }

@@ -100,8 +100,7 @@ fn PointTree.is_outside(self, index: Int, cone: Cone) -> Bool {
   not (cone.may_meet(@boxes.nodes[index].bounds) and cone.may_meet_strip(@strips[index]))
 }
 
-// Returns the ids of the points that are close to points[id], in no particular order. The tree has
-// to hold all of `points`.
+// Returns the ids of the points that are close to points[id], in no particular order.
 pub fn PointTree.close_to(self, points: [Point], id: Int, reach: Reach) -> List<Int> {
   proved require geometry.are_finite(points), @holds_just(points), 0 <= id < points.size
 
