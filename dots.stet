@@ -4,7 +4,7 @@
 
 pub module
 
-part src/shuffling
+part src/proofs/dots
 
 import ./src/distinct
 import ./src/geometry
@@ -51,6 +51,22 @@ pub data Curves<T> {
   // Points that were left out, because they're within the merge distance of one that was kept.
   // Each has its `keeper`, the nearest point that's on a curve or is a stray.
   merged: List<Merged<T>> = [],
+}
+
+// Returns the same curves, with each point replaced by what `convert` makes of it.
+pub fn Curves.map<T, U>(self, convert: fn(T) -> U) -> Curves<U> {
+  claim matching.results_match(self, result, (from, to) => identical(to, convert(from)))
+
+  Curves {
+    chains: @chains.map(chain => chain.map(convert)),
+    loops: @loops.map(ring => ring.map(convert)),
+    strays: @strays.map(convert),
+    junctions: @junctions.map(junction => junction.map(convert)),
+    duplicates: @duplicates.map(each => {
+      Duplicate { point: convert(each.point), original: convert(each.original) }
+    }),
+    merged: @merged.map(each => each.map(convert)),
+  }
 }
 
 // `not_finite` holds the index of the first point that has an infinite or NaN coordinate.
@@ -163,16 +179,6 @@ pub fn join_indexes(positions: [Point], limits: Limits, pins: [Point] = []) -> C
   Curves { ..named, duplicates: found.duplicates }
 }
 
-// Pins affect only the merging, so they change no answer at a merge distance of 0.
-pub proof fn pins_need_a_merge_distance(positions: [Point], limits: Limits, pins: [Point]) {
-  require limits.merge_distance == 0.0
-
-  claim if join_indexes(positions, limits, pins) returns pinned
-      and join_indexes(positions, limits) returns unpinned {
-    identical(pinned, unpinned)
-  }
-}
-
 // Merges those of `dots` that lie close together, and connects the rest. The dots are distinct and
 // in order, and the result names them by their indexes in that list.
 fn merge_and_connect(dots: [Point], is_pinned: [Bool], limits: Limits) -> Curves<Int> {
@@ -213,10 +219,24 @@ fn connect(dots: [Point], limits: Limits) -> Curves<Int> {
   }
 }
 
+// The rest of this file defines the terms that the claims above use.
+
 // Whether `curves` is `by_index`, with each index swapped for its point.
 pub spec fn is_looked_up<T>(by_index: Curves<Int>, curves: Curves<T>, points: [T]) -> Bool {
   matching.results_match(by_index, curves, (index, point) => {
     0 <= index < points.size and identical(point, points[index])
+  })
+}
+
+// Whether two sets of curves, each by indexes into its own points, run through the same positions.
+pub spec fn are_at_same_places(
+  first: Curves<Int>,
+  firsts: [Point],
+  second: Curves<Int>,
+  seconds: [Point],
+) -> Bool {
+  matching.curves_match(first, second, (a, b) => {
+    0 <= a < firsts.size and 0 <= b < seconds.size and firsts[a] == seconds[b]
   })
 }
 
@@ -293,20 +313,4 @@ pub spec fn times_placed(curves: Curves<Int>, index: Int) -> Int {
 // The same, along with how often it's merged into another.
 pub spec fn times_listed(curves: Curves<Int>, index: Int) -> Int {
   times_placed(curves, index) + merging.count_among(curves.merged, index)
-}
-
-// Returns the same curves, with each point replaced by what `convert` makes of it.
-pub fn Curves.map<T, U>(self, convert: fn(T) -> U) -> Curves<U> {
-  claim matching.results_match(self, result, (from, to) => identical(to, convert(from)))
-
-  Curves {
-    chains: @chains.map(chain => chain.map(convert)),
-    loops: @loops.map(ring => ring.map(convert)),
-    strays: @strays.map(convert),
-    junctions: @junctions.map(junction => junction.map(convert)),
-    duplicates: @duplicates.map(each => {
-      Duplicate { point: convert(each.point), original: convert(each.original) }
-    }),
-    merged: @merged.map(each => each.map(convert)),
-  }
 }

@@ -1,6 +1,8 @@
 // Puts the input in order of position, and sets its repeats aside. Every later step sees only that
 // order, which is why a shuffle can't change the curves.
 
+part proofs/distinct
+
 import ./geometry { Point }
 
 // A point at the same position as an earlier one, which is its `original`.
@@ -78,17 +80,6 @@ pub fn find(positions: [Point]) -> Distinct {
   found
 }
 
-// The linking gets the same list of dots, whatever order the points were given in.
-pub proof fn shuffling_keeps_dots(given: [Point], shuffled: [Point]) {
-  require is_permutation(given, shuffled)
-  require every point in given { point.is_finite() }
-  require every point in shuffled { point.is_finite() }
-
-  claim identical(find(given).dots, find(shuffled).dots)
-
-  sorted_sets_agree(find(given).dots, find(shuffled).dots)
-}
-
 pub spec fn is_rising(dots: [Point]) -> Bool {
   every j in 0..dots.size {
     every i in 0..j { dots[i].is_before(dots[j]) }
@@ -99,12 +90,4 @@ spec fn covers(whole: [Point], some_points: [Point]) -> Bool {
   every point in some_points {
     any other in whole { other == point }
   }
-}
-
-proof fn sorted_sets_agree(a: [Point], b: [Point]) {
-  require is_rising(a), is_rising(b), covers(a, b), covers(b, a)
-
-  claim a == b
-
-  if a.size > 0 and b.size > 0 { sorted_sets_agree(a[..a.size - 1], b[..b.size - 1]) }
 }

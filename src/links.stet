@@ -1,5 +1,7 @@
 // The links that have been made between dots. A dot is a distinct position, named by its index.
 
+part proofs/links
+
 import ./crossings { Crossings }
 import ./geometry { Point, Segment }
 import ./limits { Limits }
@@ -165,18 +167,4 @@ pub fn Links.try_add(edit self, pair: Pair) -> Bool {
   @neighbors[pair.low] = @neighbors[pair.low].and_also(pair.high)
   @neighbors[pair.high] = @neighbors[pair.high].and_also(pair.low)
   true
-}
-
-pub proof fn links_are_apart(links: Links, a: Int, b: Int, c: Int, d: Int) {
-  require 0 <= a < links.dots.size, 0 <= c < links.dots.size
-  require links.neighbors[a].has(b), links.neighbors[c].has(d)
-
-  claim Pair(a, b) == Pair(c, d)
-    or geometry.are_apart(links.dots[a], links.dots[b], links.dots[c], links.dots[d])
-
-  if Pair(a, b) == Pair(c, d) { return }
-  geometry.direction_is_ignored(links.dots[a], links.dots[b])
-  geometry.direction_is_ignored(links.dots[c], links.dots[d])
-  prove links.has(Pair(a, b)) and links.has(Pair(c, d))
-  prove Pair(a, b).segment(links.dots).is_clear_of(Pair(c, d).segment(links.dots))
 }

@@ -1,5 +1,7 @@
 // Finds the dots that the caller has pinned.
 
+part proofs/pinning
+
 import ./distinct
 import ./geometry { Point }
 
@@ -20,10 +22,4 @@ pub fn mark(dots: [Point], pins: [Point]) -> List<Bool> {
   }
 
   is_pinned
-}
-
-pub proof fn shuffling_keeps_marks(dots: [Point], given: [Point], shuffled: [Point]) {
-  require geometry.are_finite(dots), distinct.is_rising(dots), is_permutation(given, shuffled)
-
-  claim identical(mark(dots, given), mark(dots, shuffled))
 }

@@ -1,5 +1,7 @@
 // Says which points are close to each other, one pair or two whole rectangles at a time.
 
+part proofs/reach
+
 import ./bounds { Bounds }
 import ./geometry { Point }
 
@@ -55,40 +57,4 @@ pub fn Reach.spans_none(self, a: Bounds, b: Bounds) -> Bool {
 // settle even an exact tie. Where `length` turns to hypot, that can be off in the last digit.
 fn Reach.margin(self) -> F64 {
   if 1e-130 < @distance < 1e130 { 0.0 } else { 4.0 * (@distance - @distance.nextafter(0.0)) }
-}
-
-pub proof fn closeness_is_mutual(reach: Reach, a: Point, b: Point) {
-  require a.is_finite(), b.is_finite()
-
-  claim reach.spans(a, b) == reach.spans(b, a)
-
-  prove identical(difference(a.x, b.x), difference(b.x, a.x))
-  prove identical(difference(a.y, b.y), difference(b.y, a.y))
-}
-
-pub proof fn canonical_keeps_closeness(reach: Reach, a: Point, b: Point) {
-  require a.is_finite(), b.is_finite()
-
-  claim reach.spans(a.canonical(), b.canonical()) == reach.spans(a, b)
-
-  prove identical(difference(a.canonical().x, b.canonical().x), difference(a.x, b.x))
-  prove identical(difference(a.canonical().y, b.canonical().y), difference(a.y, b.y))
-}
-
-pub proof fn zero_spans_no_gap(reach: Reach, a: Point, b: Point) {
-  require reach.distance == 0.0, a.is_finite(), b.is_finite(), a != b
-
-  claim not reach.spans(a, b)
-}
-
-// No number in a range is nearer than the range's end.
-proof fn gap_is_least(from: F64, to: F64, low: F64, high: F64) {
-  claim if from.is_finite() and to.is_finite() and low <= to <= high {
-    (from <= high or from - high <= difference(from, to))
-      and (low <= from or low - from <= difference(from, to))
-  }
-
-  if not (from.is_finite() and to.is_finite() and low <= to <= high) { return }
-  if high < from { prove from - high <= from - to }
-  if from < low { prove low - from <= to - from }
 }

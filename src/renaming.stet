@@ -1,6 +1,8 @@
 // Replaces each dot with its name, which is its index in a longer list: the dots before any were
 // merged, or the caller's input.
 
+part proofs/renaming
+
 import ../dots {
   Curves, Limits, Merged, Point, has_no_crossing, is_thinned, keeps_limits, keeps_pinned,
   times_listed, times_placed,
@@ -68,207 +70,3 @@ spec fn are_merges_renamed(named: [Merged<Int>], merged: [Merged<Int>], names: [
 
 // Returns the dot that has this name, or -1.
 spec fn dot_named(names: [Int], name: Int) -> Int { names.find(name) else -1 }
-
-proof fn path_keeps_count(named: [Int], path: [Int], names: [Int], name: Int) {
-  require names.all_distinct(each => each), is_renamed(named, path, names)
-
-  claim named.count_of(name) == path.count_of(dot_named(names, name))
-
-  if path.size > 0 {
-    path_keeps_count(named[..path.size - 1], path[..path.size - 1], names, name)
-  }
-}
-
-proof fn paths_keep_count(named: [List<Int>], paths: [List<Int>], names: [Int], name: Int) {
-  require names.all_distinct(each => each), are_renamed(named, paths, names)
-
-  claim count_in(named, name) == count_in(paths, dot_named(names, name))
-
-  if paths.size > 0 {
-    last = paths.size - 1
-    paths_keep_count(named[..last], paths[..last], names, name)
-    path_keeps_count(named[last], paths[last], names, name)
-  }
-}
-
-proof fn merges_keep_count(named: [Merged<Int>], merged: [Merged<Int>], names: [Int], name: Int) {
-  require names.all_distinct(each => each), are_merges_renamed(named, merged, names)
-
-  claim merging.count_among(named, name) == merging.count_among(merged, dot_named(names, name))
-
-  if merged.size > 0 {
-    merges_keep_count(named[..merged.size - 1], merged[..merged.size - 1], names, name)
-  }
-}
-
-spec fn are_names(names: [Int], dots: [Point], positions: [Point]) -> Bool {
-  names.size == dots.size and every dot in 0..dots.size {
-    0 <= names[dot] < positions.size and identical(positions[names[dot]].canonical(), dots[dot])
-  }
-}
-
-proof fn path_keeps_limits(
-  named: [Int],
-  positions: [Point],
-  path: [Int],
-  dots: [Point],
-  names: [Int],
-  limits: Limits,
-) {
-  require are_names(names, dots, positions), is_renamed(named, path, names)
-
-  claim if limits.allows_chain(dots, path) { limits.allows_chain(positions, named) }
-  claim if limits.allows_loop(dots, path) { limits.allows_loop(positions, named) }
-
-  prove every a in 0..dots.size {
-    every b in 0..dots.size {
-      limits.allows_link(dots[a], dots[b])
-        == limits.allows_link(positions[names[a]], positions[names[b]])
-    }
-  } by {
-    geometry.canonical_keeps_distance(positions[names[a]], positions[names[b]])
-    geometry.canonical_keeps_distance(positions[names[b]], positions[names[a]])
-  }
-
-  prove every a in 0..dots.size {
-    every b in 0..dots.size {
-      every c in 0..dots.size {
-        limits.allows_corner(dots[a], dots[b], dots[c])
-          == limits.allows_corner(positions[names[a]], positions[names[b]], positions[names[c]])
-      }
-    }
-  } by {
-    geometry.canonical_keeps_turn(positions[names[a]], positions[names[b]], positions[names[c]])
-    geometry.canonical_keeps_turn(positions[names[c]], positions[names[b]], positions[names[a]])
-  }
-}
-
-pub proof fn limits_are_kept(
-  named: Curves<Int>,
-  positions: [Point],
-  curves: Curves<Int>,
-  dots: [Point],
-  names: [Int],
-  limits: Limits,
-) {
-  require are_names(names, dots, positions), keeps_limits(curves, dots, limits)
-  require are_renamed(named.chains, curves.chains, names),
-    are_renamed(named.loops, curves.loops, names)
-
-  claim keeps_limits(named, positions, limits)
-
-  prove every i in 0..named.chains.size { limits.allows_chain(positions, named.chains[i]) } by {
-    path_keeps_limits(named.chains[i], positions, curves.chains[i], dots, names, limits)
-  }
-
-  prove every i in 0..named.loops.size { limits.allows_loop(positions, named.loops[i]) } by {
-    path_keeps_limits(named.loops[i], positions, curves.loops[i], dots, names, limits)
-  }
-}
-
-pub proof fn no_crossing_is_made(
-  named: Curves<Int>,
-  positions: [Point],
-  curves: Curves<Int>,
-  dots: [Point],
-  names: [Int],
-) {
-  require are_names(names, dots, positions),
-    has_no_crossing(curves, dots),
-    names.all_distinct(each => each)
-  require are_renamed(named.chains, curves.chains, names),
-    are_renamed(named.loops, curves.loops, names)
-
-  require geometry.are_finite(positions)
-
-  claim has_no_crossing(named, positions)
-
-  prove every step: Step {
-    if tracing.has_step(named.chains, named.loops, step) {
-      names.has(step.from)
-        and names.has(step.to)
-        and tracing.has_step(curves.chains, curves.loops, step_named(names, step))
-    }
-  }
-
-  prove every first: Step {
-    every second: Step {
-      if tracing.has_step(named.chains, named.loops, first)
-          and tracing.has_step(named.chains, named.loops, second) {
-        first.avoids(second, positions)
-      }
-    }
-  } by {
-    prove step_named(names, first).avoids(step_named(names, second), dots)
-    geometry.canonical_keeps_apart(
-      positions[first.from],
-      positions[first.to],
-      positions[second.from],
-      positions[second.to],
-    )
-  }
-}
-
-pub proof fn thinning_is_kept(
-  named: Curves<Int>,
-  positions: [Point],
-  curves: Curves<Int>,
-  dots: [Point],
-  names: [Int],
-  limits: Limits,
-) {
-  require are_names(names, dots, positions), names.all_distinct(each => each)
-  require geometry.are_finite(positions), is_thinned(curves, dots, limits)
-  require are_merges_renamed(named.merged, curves.merged, names), times_placed(curves, -1) == 0
-  require every name: Int {
-    times_placed(named, name) == times_placed(curves, dot_named(names, name))
-  }
-
-  claim is_thinned(named, positions, limits)
-
-  spec reach = Reach { distance: limits.merge_distance }
-  prove every a in 0..dots.size {
-    every b in 0..dots.size {
-      reach.spans_between(dots, a, b) == reach.spans_between(positions, names[a], names[b])
-    }
-  } by {
-    canonical_keeps_closeness(reach, positions[names[a]], positions[names[b]])
-  }
-}
-
-pub proof fn pinned_are_kept(
-  named: Curves<Int>,
-  positions: [Point],
-  is_name_pinned: [Bool],
-  curves: Curves<Int>,
-  dots: [Point],
-  is_pinned: [Bool],
-  names: [Int],
-  limits: Limits,
-) {
-  require are_names(names, dots, positions), names.all_distinct(each => each)
-  require geometry.are_finite(positions), keeps_pinned(curves, dots, is_pinned, limits)
-  require are_merges_renamed(named.merged, curves.merged, names)
-  require is_name_pinned.size == positions.size
-  require every dot in 0..dots.size { is_pinned[dot] == is_name_pinned[names[dot]] }
-  require every name: Int {
-    times_placed(named, name) == times_placed(curves, dot_named(names, name))
-  }
-
-  claim keeps_pinned(named, positions, is_name_pinned, limits)
-
-  spec reach = Reach { distance: limits.merge_distance }
-  prove every a in 0..dots.size {
-    every b in 0..dots.size {
-      reach.spans_between(dots, a, b) == reach.spans_between(positions, names[a], names[b])
-    }
-  } by {
-    canonical_keeps_closeness(reach, positions[names[a]], positions[names[b]])
-  }
-
-  prove every dot in 0..dots.size { times_placed(named, names[dot]) == times_placed(curves, dot) }
-}
-
-spec fn step_named(names: [Int], step: Step) -> Step {
-  Step { from: dot_named(names, step.from), to: dot_named(names, step.to) }
-}

@@ -1,5 +1,7 @@
 // Follows links from dot to dot, to put each curve in order.
 
+part proofs/tracing
+
 import ./geometry { Point }
 import ./links { Links, links_are_apart }
 
@@ -53,36 +55,12 @@ pub spec fn Paths.keep_to(self, links: Links) -> Bool {
   }
 }
 
-pub proof fn steps_avoid_each_other(paths: Paths, links: Links) {
-  require paths.keep_to(links)
-
-  claim every first: Step {
-    every second: Step {
-      if has_step(paths.chains, paths.loops, first)
-          and has_step(paths.chains, paths.loops, second) {
-        first.avoids(second, links.dots)
-      }
-    }
-  } by {
-    links_are_apart(links, first.from, first.to, second.from, second.to)
-  }
-}
-
 // Whether each dot of the path is linked to the next, and none comes twice.
 spec fn is_walk(links: Links, path: [Int]) -> Bool {
   path.size >= 1
     and (every dot in path { 0 <= dot < links.dots.size })
     and (every i in 1..path.size { links.neighbors[path[i - 1]].has(path[i]) })
     and path.all_distinct(dot => dot)
-}
-
-proof fn walk_is_allowed(links: Links, path: [Int]) {
-  require is_walk(links, path)
-
-  claim links.limits.allows_chain(links.dots, path)
-  claim if path.size >= 3 and links.neighbors[path[path.size - 1]].has(path[0]) {
-    links.limits.allows_loop(links.dots, path)
-  }
 }
 
 spec fn is_marked(is_seen: [Bool], dot: Int) -> Bool { 0 <= dot < is_seen.size and is_seen[dot] }

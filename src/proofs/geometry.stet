@@ -67,3 +67,16 @@ pub proof fn canonical_keeps_apart(a: Point, b: Point, c: Point, d: Point) {
   prove identical(Segment(a.canonical(), b.canonical()), Segment(a, b))
     and identical(Segment(c.canonical(), d.canonical()), Segment(c, d))
 }
+
+pub proof fn direction_is_ignored(a: Point, b: Point) {
+  require a.is_finite(), b.is_finite()
+
+  claim identical(Segment(a, b), Segment(b, a))
+}
+
+pub proof fn crossing_is_mutual(first: Segment, second: Segment) {
+  require not first.crosses(second)
+
+  about first.is_clear_of(second)
+  claim first.is_clear_of(second)
+}

@@ -1,4 +1,4 @@
-// Proves that the order in which points and pins are given makes no difference to the curves.
+// Lemmas that compare two calls, and that callers may use in their own proofs.
 
 part of dots
 
@@ -96,14 +96,12 @@ pub proof fn shuffling_keeps_indexed_curves(given: [Point], shuffled: [Point], l
   shuffling_keeps_pinned_indexes(given, shuffled, limits, [], [])
 }
 
-// Whether two sets of curves, each by indexes into its own points, run through the same positions.
-pub spec fn are_at_same_places(
-  first: Curves<Int>,
-  firsts: [Point],
-  second: Curves<Int>,
-  seconds: [Point],
-) -> Bool {
-  matching.curves_match(first, second, (a, b) => {
-    0 <= a < firsts.size and 0 <= b < seconds.size and firsts[a] == seconds[b]
-  })
+// Pins affect only the merging, so they change no answer at a merge distance of 0.
+pub proof fn pins_need_a_merge_distance(positions: [Point], limits: Limits, pins: [Point]) {
+  require limits.merge_distance == 0.0
+
+  claim if join_indexes(positions, limits, pins) returns pinned
+      and join_indexes(positions, limits) returns unpinned {
+    identical(pinned, unpinned)
+  }
 }
