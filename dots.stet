@@ -12,7 +12,7 @@ import ./src/junctions
 import ./src/limits as curve_limits
 import ./src/linking
 import ./src/links
-import ./src/matching
+import ./src/proofs/comparison
 import ./src/merging
 import ./src/pinning
 import ./src/reach { Reach }
@@ -55,7 +55,7 @@ pub data Curves<T> {
 
 // Returns the same curves, with each point replaced by what `convert` makes of it.
 pub fn Curves.map<T, U>(self, convert: fn(T) -> U) -> Curves<U> {
-  claim matching.results_match(self, result, (from, to) => identical(to, convert(from)))
+  claim comparison.results_match(self, result, (from, to) => identical(to, convert(from)))
 
   Curves {
     chains: @chains.map(chain => chain.map(convert)),
@@ -223,7 +223,7 @@ fn connect(dots: [Point], limits: Limits) -> Curves<Int> {
 
 // Whether `curves` is `by_index`, with each index swapped for its point.
 pub spec fn is_looked_up<T>(by_index: Curves<Int>, curves: Curves<T>, points: [T]) -> Bool {
-  matching.results_match(by_index, curves, (index, point) => {
+  comparison.results_match(by_index, curves, (index, point) => {
     0 <= index < points.size and identical(point, points[index])
   })
 }
@@ -235,7 +235,7 @@ pub spec fn are_at_same_places(
   second: Curves<Int>,
   seconds: [Point],
 ) -> Bool {
-  matching.curves_match(first, second, (a, b) => {
+  comparison.curves_match(first, second, (a, b) => {
     0 <= a < firsts.size and 0 <= b < seconds.size and firsts[a] == seconds[b]
   })
 }

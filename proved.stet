@@ -2,7 +2,7 @@
 // `Curves.map` and the shuffle a record like a caller's, and any function at all.
 
 import ./dots { Curves, InvalidInput, Limits, Point }
-import ./src/matching
+import ./src/proofs/comparison
 
 pub data Sample { name: Text, column: Int, weight: F64 }
 
@@ -31,7 +31,7 @@ pub proof fn shuffle_samples(
 
   claim if dots.join(given, position, limits, pins) returns first
       and dots.join(shuffled, position, limits, shuffled_pins) returns second {
-    matching.curves_match(first, second, (a, b) => position(a) == position(b))
+    comparison.curves_match(first, second, (a, b) => position(a) == position(b))
   }
 
   dots.shuffling_keeps_pinned_curves(given, shuffled, position, limits, pins, shuffled_pins)

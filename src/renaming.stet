@@ -8,7 +8,7 @@ import ../dots {
   times_listed, times_placed,
 }
 import ./geometry
-import ./matching
+import ./proofs/comparison
 import ./merging
 import ./reach { Reach, canonical_keeps_closeness }
 import ./tracing { Step, count_in }
@@ -22,7 +22,7 @@ pub fn rename(curves: Curves<Int>, names: [Int]) -> Curves<Int> {
     times_placed(result, name) == times_placed(curves, dot_named(names, name))
   }
 
-  claim matching.curves_match(
+  claim comparison.curves_match(
     curves,
     result,
     (dot, name) => 0 <= dot < names.size and name == names[dot],
@@ -65,7 +65,11 @@ spec fn are_renamed(named: [List<Int>], paths: [List<Int>], names: [Int]) -> Boo
 }
 
 spec fn are_merges_renamed(named: [Merged<Int>], merged: [Merged<Int>], names: [Int]) -> Bool {
-  matching.merges_match(merged, named, (dot, name) => 0 <= dot < names.size and name == names[dot])
+  comparison.merges_match(
+    merged,
+    named,
+    (dot, name) => 0 <= dot < names.size and name == names[dot],
+  )
 }
 
 // Returns the dot that has this name, or -1.

@@ -16,7 +16,7 @@ pub proof fn shuffling_keeps_pinned_curves<T: Copy>(
 
   claim if join(given, position, limits, pins) returns first
       and join(shuffled, position, limits, shuffled_pins) returns second {
-    matching.curves_match(first, second, (a, b) => position(a) == position(b))
+    comparison.curves_match(first, second, (a, b) => position(a) == position(b))
   } by {
     shuffling_keeps_pinned_indexes(
       given.map(position),
@@ -45,7 +45,7 @@ proof fn points_take_their_places<T>(
   require is_looked_up(by_index, first, given), is_looked_up(by_other_index, second, shuffled)
   require are_at_same_places(by_index, given.map(position), by_other_index, shuffled.map(position))
 
-  claim matching.curves_match(first, second, (a, b) => position(a) == position(b))
+  claim comparison.curves_match(first, second, (a, b) => position(a) == position(b))
 }
 
 pub proof fn shuffling_keeps_pinned_indexes(
@@ -79,7 +79,7 @@ pub proof fn shuffling_keeps_curves<T: Copy>(
 
   claim if join(given, position, limits) returns first
       and join(shuffled, position, limits) returns second {
-    matching.curves_match(first, second, (a, b) => position(a) == position(b))
+    comparison.curves_match(first, second, (a, b) => position(a) == position(b))
   }
 
   shuffling_keeps_pinned_curves(given, shuffled, position, limits, [], [])

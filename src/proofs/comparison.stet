@@ -1,6 +1,7 @@
-// Says when two results have the same form, and corresponding points in the same places.
+// Terms that let a claim compare two results: they match if they have the same form, and `alike`
+// holds of each two points that are in the same place.
 
-import ../dots { Curves, Duplicate, Junction, Merged }
+import ../../dots { Curves, Duplicate, Junction, Merged }
 
 pub spec fn results_match<T, U>(a: Curves<T>, b: Curves<U>, alike: fn(T, U) -> Bool) -> Bool {
   curves_match(a, b, alike) and duplicates_match(a.duplicates, b.duplicates, alike)
