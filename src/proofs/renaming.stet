@@ -2,8 +2,33 @@
 
 part of renaming
 
+proof fn counts_are_kept(named: Curves<Int>, curves: Curves<Int>, names: [Int]) {
+  require names.all_distinct(each => each), is_renamed(named, curves, names)
+
+  claim every name: Int {
+    times_placed(named, name) == times_placed(curves, dot_named(names, name))
+  } by {
+    // A name is in the chains as often as its dot was,
+    paths_keep_count(named.chains, curves.chains, names, name)
+
+    // and in the loops,
+    paths_keep_count(named.loops, curves.loops, names, name)
+
+    // and among the strays.
+    path_keeps_count(named.strays, curves.strays, names, name)
+  }
+
+  claim every name: Int {
+    merging.count_among(named.merged, name)
+      == merging.count_among(curves.merged, dot_named(names, name))
+  } by {
+    merges_keep_count(named.merged, curves.merged, names, name)
+  }
+}
+
 proof fn path_keeps_count(named: [Int], path: [Int], names: [Int], name: Int) {
-  require names.all_distinct(each => each), is_renamed(named, path, names)
+  require names.all_distinct(each => each)
+  require comparison.points_match(path, named, (dot, to) => has_name(names, dot, to))
 
   claim named.count_of(name) == path.count_of(dot_named(names, name))
 
@@ -13,7 +38,8 @@ proof fn path_keeps_count(named: [Int], path: [Int], names: [Int], name: Int) {
 }
 
 proof fn paths_keep_count(named: [List<Int>], paths: [List<Int>], names: [Int], name: Int) {
-  require names.all_distinct(each => each), are_renamed(named, paths, names)
+  require names.all_distinct(each => each)
+  require comparison.paths_match(paths, named, (dot, to) => has_name(names, dot, to))
 
   claim count_in(named, name) == count_in(paths, dot_named(names, name))
 
@@ -25,7 +51,8 @@ proof fn paths_keep_count(named: [List<Int>], paths: [List<Int>], names: [Int], 
 }
 
 proof fn merges_keep_count(named: [Merged<Int>], merged: [Merged<Int>], names: [Int], name: Int) {
-  require names.all_distinct(each => each), are_merges_renamed(named, merged, names)
+  require names.all_distinct(each => each)
+  require comparison.merges_match(merged, named, (dot, to) => has_name(names, dot, to))
 
   claim merging.count_among(named, name) == merging.count_among(merged, dot_named(names, name))
 
@@ -34,6 +61,7 @@ proof fn merges_keep_count(named: [Merged<Int>], merged: [Merged<Int>], names: [
   }
 }
 
+// Whether each dot is at the position that its name is the index of.
 spec fn are_names(names: [Int], dots: [Point], positions: [Point]) -> Bool {
   names.size == dots.size and every dot in 0..dots.size {
     0 <= names[dot] < positions.size and identical(positions[names[dot]].canonical(), dots[dot])
@@ -48,7 +76,8 @@ proof fn path_keeps_limits(
   names: [Int],
   limits: Limits,
 ) {
-  require are_names(names, dots, positions), is_renamed(named, path, names)
+  require are_names(names, dots, positions)
+  require comparison.points_match(path, named, (dot, to) => has_name(names, dot, to))
 
   claim if limits.allows_chain(dots, path) { limits.allows_chain(positions, named) }
   claim if limits.allows_loop(dots, path) { limits.allows_loop(positions, named) }
@@ -85,8 +114,7 @@ pub proof fn limits_are_kept(
   limits: Limits,
 ) {
   require are_names(names, dots, positions), keeps_limits(curves, dots, limits)
-  require are_renamed(named.chains, curves.chains, names),
-    are_renamed(named.loops, curves.loops, names)
+  require is_renamed(named, curves, names)
 
   claim keeps_limits(named, positions, limits)
 
@@ -109,9 +137,7 @@ pub proof fn no_crossing_is_made(
   require are_names(names, dots, positions),
     has_no_crossing(curves, dots),
     names.all_distinct(each => each)
-  require are_renamed(named.chains, curves.chains, names),
-    are_renamed(named.loops, curves.loops, names)
-
+  require is_renamed(named, curves, names)
   require geometry.are_finite(positions)
 
   claim has_no_crossing(named, positions)
@@ -146,6 +172,18 @@ spec fn step_named(names: [Int], step: Step) -> Step {
   Step { from: dot_named(names, step.from), to: dot_named(names, step.to) }
 }
 
+proof fn closeness_is_kept(positions: [Point], dots: [Point], names: [Int], reach: Reach) {
+  require are_names(names, dots, positions), geometry.are_finite(positions)
+
+  claim every a in 0..dots.size {
+    every b in 0..dots.size {
+      reach.spans_between(dots, a, b) == reach.spans_between(positions, names[a], names[b])
+    }
+  } by {
+    canonical_keeps_closeness(reach, positions[names[a]], positions[names[b]])
+  }
+}
+
 pub proof fn thinning_is_kept(
   named: Curves<Int>,
   positions: [Point],
@@ -156,21 +194,12 @@ pub proof fn thinning_is_kept(
 ) {
   require are_names(names, dots, positions), names.all_distinct(each => each)
   require geometry.are_finite(positions), is_thinned(curves, dots, limits)
-  require are_merges_renamed(named.merged, curves.merged, names), times_placed(curves, -1) == 0
-  require every name: Int {
-    times_placed(named, name) == times_placed(curves, dot_named(names, name))
-  }
+  require is_renamed(named, curves, names), times_placed(curves, -1) == 0
 
   claim is_thinned(named, positions, limits)
 
-  spec reach = Reach { distance: limits.merge_distance }
-  prove every a in 0..dots.size {
-    every b in 0..dots.size {
-      reach.spans_between(dots, a, b) == reach.spans_between(positions, names[a], names[b])
-    }
-  } by {
-    canonical_keeps_closeness(reach, positions[names[a]], positions[names[b]])
-  }
+  counts_are_kept(named, curves, names)
+  closeness_is_kept(positions, dots, names, Reach { distance: limits.merge_distance })
 }
 
 pub proof fn pinned_are_kept(
@@ -185,23 +214,14 @@ pub proof fn pinned_are_kept(
 ) {
   require are_names(names, dots, positions), names.all_distinct(each => each)
   require geometry.are_finite(positions), keeps_pinned(curves, dots, is_pinned, limits)
-  require are_merges_renamed(named.merged, curves.merged, names)
+  require is_renamed(named, curves, names)
   require is_name_pinned.size == positions.size
   require every dot in 0..dots.size { is_pinned[dot] == is_name_pinned[names[dot]] }
-  require every name: Int {
-    times_placed(named, name) == times_placed(curves, dot_named(names, name))
-  }
 
   claim keeps_pinned(named, positions, is_name_pinned, limits)
 
-  spec reach = Reach { distance: limits.merge_distance }
-  prove every a in 0..dots.size {
-    every b in 0..dots.size {
-      reach.spans_between(dots, a, b) == reach.spans_between(positions, names[a], names[b])
-    }
-  } by {
-    canonical_keeps_closeness(reach, positions[names[a]], positions[names[b]])
-  }
+  counts_are_kept(named, curves, names)
+  closeness_is_kept(positions, dots, names, Reach { distance: limits.merge_distance })
 
   prove every dot in 0..dots.size { times_placed(named, names[dot]) == times_placed(curves, dot) }
 }
