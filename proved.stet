@@ -34,5 +34,5 @@ pub proof fn shuffle_samples(
     comparison.curves_match(first, second, (a, b) => position(a) == position(b))
   }
 
-  dots.shuffling_keeps_pinned_curves(given, shuffled, position, limits, pins, shuffled_pins)
+  dots.shuffling_keeps_curves(given, shuffled, position, limits)
 }

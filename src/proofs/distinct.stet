@@ -4,7 +4,7 @@ part of distinct
 
 // The linking gets the same list of dots, whatever order the points were given in.
 pub proof fn shuffling_keeps_dots(given: [Point], shuffled: [Point]) {
-  require is_permutation(given, shuffled)
+  require is_permutation(given, shuffled), given.size <= Size.max_items()
   require every point in given { point.is_finite() }
   require every point in shuffled { point.is_finite() }
 
@@ -15,6 +15,7 @@ pub proof fn shuffling_keeps_dots(given: [Point], shuffled: [Point]) {
 
 proof fn sorted_sets_agree(a: [Point], b: [Point]) {
   require is_rising(a), is_rising(b), covers(a, b), covers(b, a)
+  require a.size <= Size.max_items(), b.size <= Size.max_items()
 
   claim a == b
 

@@ -1,35 +1,42 @@
 // Lemmas that compare two calls, and that callers may use in their own proofs.
+//
+// No list that code can hold is longer than `Size.max_items()`. The package's own proof takes that
+// for granted, but a program that adds the package can only use a lemma that says so.
 
 part of dots
 
-// Of the points at one position, a shuffle may change which is on the curve. So this compares
-// positions.
-pub proof fn shuffling_keeps_pinned_curves<T: Copy>(
+// The order in which points and pins are given makes no difference to `join`. Of the points at one
+// position, a shuffle may change which is on the curve, so this compares positions. The pins aren't
+// parameters, since a lemma's can't have defaults, and callers that have no pins give none.
+pub proof fn shuffling_keeps_curves<T: Copy>(
   given: [T],
   shuffled: [T],
   position: fn(T) -> Point,
   limits: Limits,
-  pins: [Point],
-  shuffled_pins: [Point],
 ) {
-  require is_permutation(given, shuffled), is_permutation(pins, shuffled_pins)
+  require is_permutation(given, shuffled)
 
-  claim if join(given, position, limits, pins) returns first
-      and join(shuffled, position, limits, shuffled_pins) returns second {
-    comparison.curves_match(first, second, (a, b) => position(a) == position(b))
+  claim every pins: [Point] {
+    every shuffled_pins: [Point] {
+      if is_permutation(pins, shuffled_pins)
+          and join(given, position, limits, pins) returns first
+          and join(shuffled, position, limits, shuffled_pins) returns second {
+        comparison.curves_match(first, second, (a, b) => position(a) == position(b))
+      }
+    }
   } by {
-    shuffling_keeps_pinned_indexes(
-      given.map(position),
-      shuffled.map(position),
-      limits,
-      pins,
-      shuffled_pins,
-    )
+    shuffling_keeps_indexed_curves(given.map(position), shuffled.map(position), limits)
     spec by_index = join_indexes(given.map(position), limits, pins)
     spec by_other_index = join_indexes(shuffled.map(position), limits, shuffled_pins)
     spec first = join(given, position, limits, pins)
     spec second = join(shuffled, position, limits, shuffled_pins)
     points_take_their_places(first, by_index, given, second, by_other_index, shuffled, position)
+  }
+
+  // This is only one case of that claim, but a caller's proof can't always find it there.
+  claim if join(given, position, limits) returns first
+      and join(shuffled, position, limits) returns second {
+    comparison.curves_match(first, second, (a, b) => position(a) == position(b))
   }
 }
 
@@ -48,52 +55,23 @@ proof fn points_take_their_places<T>(
   claim comparison.curves_match(first, second, (a, b) => position(a) == position(b))
 }
 
-pub proof fn shuffling_keeps_pinned_indexes(
-  given: [Point],
-  shuffled: [Point],
-  limits: Limits,
-  pins: [Point],
-  shuffled_pins: [Point],
-) {
-  require is_permutation(given, shuffled), is_permutation(pins, shuffled_pins)
-
-  claim if join_indexes(given, limits, pins) returns first
-      and join_indexes(shuffled, limits, shuffled_pins) returns second {
-    are_at_same_places(first, given, second, shuffled)
-  }
-
-  if geometry.are_finite(given) {
-    distinct.shuffling_keeps_dots(given, shuffled)
-    pinning.shuffling_keeps_marks(distinct.find(given).dots, pins, shuffled_pins)
-  }
-}
-
-// This and the next say the same of calls that give no pins.
-pub proof fn shuffling_keeps_curves<T: Copy>(
-  given: [T],
-  shuffled: [T],
-  position: fn(T) -> Point,
-  limits: Limits,
-) {
-  require is_permutation(given, shuffled)
-
-  claim if join(given, position, limits) returns first
-      and join(shuffled, position, limits) returns second {
-    comparison.curves_match(first, second, (a, b) => position(a) == position(b))
-  }
-
-  shuffling_keeps_pinned_curves(given, shuffled, position, limits, [], [])
-}
-
+// The order makes no difference to `join_indexes` either.
 pub proof fn shuffling_keeps_indexed_curves(given: [Point], shuffled: [Point], limits: Limits) {
   require is_permutation(given, shuffled)
 
-  claim if join_indexes(given, limits) returns first
-      and join_indexes(shuffled, limits) returns second {
-    are_at_same_places(first, given, second, shuffled)
+  claim every pins: [Point] {
+    every shuffled_pins: [Point] {
+      if given.size <= Size.max_items()
+          and is_permutation(pins, shuffled_pins)
+          and join_indexes(given, limits, pins) returns first
+          and join_indexes(shuffled, limits, shuffled_pins) returns second {
+        are_at_same_places(first, given, second, shuffled)
+      }
+    }
+  } by {
+    distinct.shuffling_keeps_dots(given, shuffled)
+    pinning.shuffling_keeps_marks(distinct.find(given).dots, pins, shuffled_pins)
   }
-
-  shuffling_keeps_pinned_indexes(given, shuffled, limits, [], [])
 }
 
 // Pins affect only the merging, so they change no answer at a merge distance of 0.
