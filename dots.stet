@@ -15,7 +15,7 @@ import ./src/links
 import ./src/proofs/comparison
 import ./src/merging
 import ./src/pinning
-import ./src/reach { Reach }
+import ./src/distance_limit { DistanceLimit }
 import ./src/renaming
 import ./src/swaps
 import ./src/tracing { Step }
@@ -190,7 +190,7 @@ fn merge_and_connect(dots: [Point], is_pinned: [Bool], limits: Limits) -> Curves
   claim is_thinned(result, dots, limits) and keeps_pinned(result, dots, is_pinned, limits)
   claim if limits.merge_distance == 0.0 { result.merged.is_empty() }
 
-  thinned = merging.thin(dots, is_pinned, Reach { distance: limits.merge_distance })
+  thinned = merging.thin(dots, is_pinned, DistanceLimit { most: limits.merge_distance })
   kept = thinned.kept.map(dot => dots[dot])
   by_kept = connect(kept, limits)
   named = renaming.rename(by_kept, thinned.kept)
@@ -269,15 +269,15 @@ pub spec fn has_no_crossing(curves: Curves<Int>, positions: [Point]) -> Bool {
 // Whether each merged point is close to its keeper, which is on a curve or is a stray, and no two
 // points that are placed like that are close to each other.
 pub spec fn is_thinned(curves: Curves<Int>, positions: [Point], limits: Limits) -> Bool {
-  reach = Reach { distance: limits.merge_distance }
+  merge_distance = DistanceLimit { most: limits.merge_distance }
   (every each in curves.merged {
-    reach.spans_between(positions, each.keeper, each.point)
+    merge_distance.spans_between(positions, each.keeper, each.point)
       and times_placed(curves, each.keeper) == 1
   })
     and every a in 0..positions.size {
       every b in 0..positions.size {
         if a != b and times_placed(curves, a) > 0 and times_placed(curves, b) > 0 {
-          not reach.spans_between(positions, a, b)
+          not merge_distance.spans_between(positions, a, b)
         }
       }
     }
@@ -291,13 +291,13 @@ pub spec fn keeps_pinned(
   is_pinned: [Bool],
   limits: Limits,
 ) -> Bool {
-  reach = Reach { distance: limits.merge_distance }
+  merge_distance = DistanceLimit { most: limits.merge_distance }
   is_pinned.size == positions.size and every each in curves.merged {
     if 0 <= each.point < positions.size and is_pinned[each.point] {
       any other in 0..positions.size {
         is_pinned[other]
           and times_placed(curves, other) == 1
-          and reach.spans_between(positions, other, each.point)
+          and merge_distance.spans_between(positions, other, each.point)
       }
     }
   }

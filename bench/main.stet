@@ -92,7 +92,7 @@ fn run_merging(side: Int, circle: [Point], lattice: [Point], noise: [Point]) {
     curves.strays.size == 1 and curves.merged.size == lattice.size - 1
   })
 
-  // These are the slow cases, since the edge of each point's reach runs through many others.
+  // In these two, many pairs are about the merge distance apart, so few can be settled in bulk.
   timer.run("a blob, merged in parts", noise, merging(0.4 * F64(side)), curves => {
     not curves.merged.is_empty()
   })
@@ -100,7 +100,7 @@ fn run_merging(side: Int, circle: [Point], lattice: [Point], noise: [Point]) {
   speck = noise.map(point => Point { x: 1e-12 * point.x, y: 1e-12 * point.y })
   half = circle.size / 2
   timer.run(
-    "a tiny blob, just in reach of an arc",
+    "a tiny blob, the merge distance from an arc",
     speck[..half] + circle[half..],
     merging(1.0),
     curves => { not curves.merged.is_empty() },

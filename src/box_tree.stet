@@ -7,7 +7,7 @@ part crowds, point_tree
 import sorted
 import ./bounds { Bounds, Cone }
 import ./geometry { Point }
-import ./reach { Reach }
+import ./distance_limit { DistanceLimit }
 import ./strips { Strip }
 
 const leaf_size = 8

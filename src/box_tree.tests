@@ -21,16 +21,16 @@ test "a tree holds just the points that it's told to include" (seed: u32, count:
     == wanted.filter(entry => entry.id % 3 != 0)
 }
 
-test "a search finds all the nearest points in reach" (seed: u32, count: u8, reach: u8) {
+test "a search finds all the nearest points within the limit" (seed: u32, count: u8, limit: u8) {
   var rng = random.new(seed)
   pixels = random_pixels(edit rng, count)
   tree = PointTree(pixels.map(pixel => pixel.point()), _ => true)
   for from in random_pixels(edit rng, 5) {
     wanted = List
       .filled_by(count, id => id)
-      .filter(id => id % 3 != 0 and squared_distance(from, pixels[id]) <= Int(reach).pow(2))
+      .filter(id => id % 3 != 0 and squared_distance(from, pixels[id]) <= Int(limit).pow(2))
 
-    found = tree.nearest(from.point(), F64(reach), none, id => id % 3 != 0)
+    found = tree.nearest(from.point(), F64(limit), none, id => id % 3 != 0)
     expect found == scan(pixels, wanted, from)
   }
 }
@@ -77,12 +77,12 @@ test "a search along a segment finds each one that it crosses" (seed: u32) {
   }
 }
 
-test "a crowd is all the other points in reach" (seed: u32, count: u8) {
+test "a crowd is all the other points within the limit" (seed: u32, count: u8) {
   var rng = random.new(seed)
   pixels = random_pixels(edit rng, count)
   tree = PointTree(pixels.map(pixel => pixel.point()), _ => true)
   for distance in [0, 1, 5, rng.below(45)] {
-    expect tree.crowds(Reach { distance: F64(distance) }) == pixels.map(from => {
+    expect tree.crowds(DistanceLimit { most: F64(distance) }) == pixels.map(from => {
       pixels.count(other => squared_distance(from, other) <= distance * distance) - 1
     })
   }
@@ -118,7 +118,7 @@ test "a cone hides no point of a slanting line that's just on its edge" (seed: u
 }
 
 // Here only the last digit of a distance says whether two points are close.
-test "a crowd is right on two slanting strokes that are just the reach apart" (seed: u32) {
+test "a crowd is right on two slanting strokes that are just the limit apart" (seed: u32) {
   var rng = random.new(seed)
   scale = [1.0, 0.1, 1e-310, 1e-295, 1e-140, 1e140, 1e299, 1e307][rng.below(8)]
   (angle, spacing) = (tau * rng.float(), 10.0.powi(rng.between(-12, -2)))
@@ -134,7 +134,7 @@ test "a crowd is right on two slanting strokes that are just the reach apart" (s
   })
 
   tree = PointTree(points, _ => true)
-  expect tree.crowds(Reach { distance: scale }) == points.map(from => {
+  expect tree.crowds(DistanceLimit { most: scale }) == points.map(from => {
     points.count(other => geometry.distance(from, other) <= scale) - 1
   })
 }

@@ -1,5 +1,5 @@
-// Counts each point's close neighbors. Two nodes that are wholly in or out of each other's reach
-// are settled in one step, so a dense blob doesn't cost a step for each pair of its points.
+// Counts each point's close neighbors. Two nodes are settled in one step if all of their pairs are
+// close, or none is, so a dense blob doesn't cost a step for each pair of its points.
 
 part of box_tree
 
@@ -8,11 +8,11 @@ part of box_tree
 // down. The number changes no answer, and needn't be exact: 2 and 32 take about the same time.
 const least_slenderness = 8.0
 
-// Returns how many other entries are close to each one, by its id. The ids have to count up from
-// 0.
-pub fn PointTree.crowds(self, reach: Reach) -> List<Int> {
+// Returns how many other entries are close to each one, which means within the limit of it. The
+// list is by id, so the ids have to count up from 0.
+pub fn PointTree.crowds(self, limit: DistanceLimit) -> List<Int> {
   var tally = Tally { changes: List.filled(@boxes.entries.size + 1, 0) }
-  if not @boxes.nodes.is_empty() { @count_inside(0, reach, edit tally) }
+  if not @boxes.nodes.is_empty() { @count_inside(0, limit, edit tally) }
 
   var crowds = List.filled(@boxes.entries.size, 0), crowd = 0
   for slot, entry in @boxes.entries {
@@ -41,62 +41,62 @@ fn PointTree.leaf_of(self, slot: Size) -> Node {
 }
 
 // Counts the close pairs that have both entries in one node.
-fn PointTree.count_inside(self, index: Int, reach: Reach, edit tally: Tally) {
+fn PointTree.count_inside(self, index: Int, limit: DistanceLimit, edit tally: Tally) {
   node = @boxes.nodes[index]
   if node.is_leaf() {
     for slot in node.start..node.end {
-      for other in node.start..slot { @count_pair(slot, other, reach, edit tally) }
+      for other in node.start..slot { @count_pair(slot, other, limit, edit tally) }
     }
 
     return
   }
 
   // allow(may-not-terminate): the tree is balanced, so it's under 64 levels deep.
-  for child in [index + 1, node.second_child] { @count_inside(child, reach, edit tally) }
-  @count_between(index + 1, node.second_child, reach, edit tally)
+  for child in [index + 1, node.second_child] { @count_inside(child, limit, edit tally) }
+  @count_between(index + 1, node.second_child, limit, edit tally)
 }
 
 // Counts the close pairs that have an entry in each of two nodes.
-fn PointTree.count_between(self, a: Int, b: Int, reach: Reach, edit tally: Tally) {
+fn PointTree.count_between(self, a: Int, b: Int, limit: DistanceLimit, edit tally: Tally) {
   (first, second) = (@boxes.nodes[a], @boxes.nodes[b])
-  if reach.spans_none(first.bounds, second.bounds) { return }
-  if reach.spans_all(first.bounds, second.bounds) { return tally.add(first, second) }
+  if limit.spans_none(first.bounds, second.bounds) { return }
+  if limit.spans_all(first.bounds, second.bounds) { return tally.add(first, second) }
 
-  // Two slanting strokes may be wholly in or out of reach, though their rectangles aren't.
+  // Two slanting strokes may be wholly within the limit or past it, though their rectangles aren't.
   (one, other) = (@strips[a], @strips[b])
   extent = max(first.bounds.extent(), second.bounds.extent())
   if least_slenderness * (one.radius + other.radius) < extent {
     distances = one.distances_to(other)
-    if distances.least > reach.distance { return }
-    if distances.most <= reach.distance { return tally.add(first, second) }
+    if distances.least > limit.most { return }
+    if distances.most <= limit.most { return tally.add(first, second) }
   }
 
   // Splitting the larger one keeps a tight cluster whole, whatever lies around it.
   (larger, smaller) = if first.bounds.extent() > second.bounds.extent() { (a, b) } else { (b, a) }
   node = @boxes.nodes[larger]
   if node.is_leaf() {
-    for slot in node.start..node.end { @count_around(slot, smaller, reach, edit tally) }
+    for slot in node.start..node.end { @count_around(slot, smaller, limit, edit tally) }
     return
   }
 
   // allow(may-not-terminate): each call goes a level down in one of the two nodes.
-  for child in [larger + 1, node.second_child] { @count_between(child, smaller, reach, edit tally) }
+  for child in [larger + 1, node.second_child] { @count_between(child, smaller, limit, edit tally) }
 }
 
 // Counts the close pairs of one entry with those of a node that doesn't hold it.
-fn PointTree.count_around(self, slot: Size, index: Int, reach: Reach, edit tally: Tally) {
+fn PointTree.count_around(self, slot: Size, index: Int, limit: DistanceLimit, edit tally: Tally) {
   (single, node) = (@leaf_of(slot), @boxes.nodes[index])
-  if reach.spans_none(single.bounds, node.bounds) { return }
-  if reach.spans_all(single.bounds, node.bounds) { return tally.add(single, node) }
+  if limit.spans_none(single.bounds, node.bounds) { return }
+  if limit.spans_all(single.bounds, node.bounds) { return tally.add(single, node) }
   if node.is_leaf() {
-    for other in node.start..node.end { @count_pair(slot, other, reach, edit tally) }
+    for other in node.start..node.end { @count_pair(slot, other, limit, edit tally) }
     return
   }
 
   // allow(may-not-terminate): the tree is balanced, so it's under 64 levels deep.
-  for child in [index + 1, node.second_child] { @count_around(slot, child, reach, edit tally) }
+  for child in [index + 1, node.second_child] { @count_around(slot, child, limit, edit tally) }
 }
 
-fn PointTree.count_pair(self, slot: Size, other: Size, reach: Reach, edit tally: Tally) {
-  if reach.spans(@point_at(slot), @point_at(other)) { tally.add(@leaf_of(slot), @leaf_of(other)) }
+fn PointTree.count_pair(self, slot: Size, other: Size, limit: DistanceLimit, edit tally: Tally) {
+  if limit.spans(@point_at(slot), @point_at(other)) { tally.add(@leaf_of(slot), @leaf_of(other)) }
 }

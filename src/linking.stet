@@ -7,7 +7,7 @@ import ./proposals
 
 // A dot whose proposal came to nothing asks again in the next round. Where two strands run close,
 // its first choice is on the other strand, and its second may be too. With more rounds, a stray
-// would only work its way through everything in reach.
+// would only work its way through everything within the gap limit.
 const rounds = 3
 
 pub data Outcome { links: Links, refused: List<Pair> }

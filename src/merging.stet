@@ -3,7 +3,7 @@
 import ./box_tree { PointTree }
 import ./distinct
 import ./geometry { Point }
-import ./reach { Reach, closeness_is_mutual, zero_spans_no_gap }
+import ./distance_limit { DistanceLimit, spans_either_way, zero_spans_no_gap }
 
 // A point that was left off the curves, and the nearest one that was kept.
 pub data Merged<T> { point: T, keeper: T }
@@ -20,7 +20,7 @@ pub spec fn count_among(merged: [Merged<Int>], dot: Int) -> Int {
 pub data Thinned { kept: List<Int> = [], merged: List<Merged<Int>> = [] }
 
 // The dots have to be distinct and in order of position, which is the order that breaks ties.
-pub fn thin(dots: [Point], is_pinned: [Bool], reach: Reach) -> Thinned {
+pub fn thin(dots: [Point], is_pinned: [Bool], merge_distance: DistanceLimit) -> Thinned {
   proved require geometry.are_finite(dots), distinct.is_rising(dots), is_pinned.size == dots.size
 
   claim every dot: Int {
@@ -30,38 +30,38 @@ pub fn thin(dots: [Point], is_pinned: [Bool], reach: Reach) -> Thinned {
   claim every dot in result.kept { 0 <= dot < dots.size }
   claim result.kept.all_distinct(dot => dot)
   claim every each in result.merged {
-    result.kept.has(each.keeper) and reach.spans_between(dots, each.keeper, each.point)
+    result.kept.has(each.keeper) and merge_distance.spans_between(dots, each.keeper, each.point)
   }
 
   claim every a in result.kept {
-    every b in result.kept { a == b or not reach.spans_between(dots, a, b) }
+    every b in result.kept { a == b or not merge_distance.spans_between(dots, a, b) }
   }
 
   claim every each in result.merged {
     if is_pinned[each.point] {
       any kept in result.kept {
-        is_pinned[kept] and reach.spans_between(dots, kept, each.point)
+        is_pinned[kept] and merge_distance.spans_between(dots, kept, each.point)
       }
     }
   }
 
-  claim if reach.distance == 0.0 {
+  claim if merge_distance.most == 0.0 {
     result.merged.is_empty() and result.kept == range_list(0, dots.size)
   }
 
-  if reach.distance == 0.0 {
+  if merge_distance.most == 0.0 {
     prove every a in 0..dots.size {
       every b in 0..dots.size {
-        if a != b { not reach.spans(dots[a], dots[b]) }
+        if a != b { not merge_distance.spans(dots[a], dots[b]) }
       }
     } by {
-      zero_spans_no_gap(reach, dots[a], dots[b])
+      zero_spans_no_gap(merge_distance, dots[a], dots[b])
     }
 
     return Thinned { kept: List.filled_by(dots.size, dot => dot) }
   }
 
-  keepers = find_keepers(dots, is_pinned, reach)
+  keepers = find_keepers(dots, is_pinned, merge_distance)
   var thinned = Thinned {}
   for dot, found in keepers {
     invariant every each: Int {
@@ -90,16 +90,16 @@ pub fn thin(dots: [Point], is_pinned: [Bool], reach: Reach) -> Thinned {
 }
 
 // Whether each dot that has a keeper is close to it, and all that's close to a kept dot is merged.
-spec fn are_sound(keepers: [Int?], dots: [Point], reach: Reach) -> Bool {
+spec fn are_sound(keepers: [Int?], dots: [Point], merge_distance: DistanceLimit) -> Bool {
   keepers.size == dots.size
     and (every dot in 0..dots.size {
       if keepers[dot] is some(keeper) and keeper != dot {
-        reach.spans_between(dots, keeper, dot) and keepers[keeper] == keeper
+        merge_distance.spans_between(dots, keeper, dot) and keepers[keeper] == keeper
       }
     })
     and every kept in 0..dots.size {
       every dot in 0..dots.size {
-        if keepers[kept] == kept and dot != kept and reach.spans_between(dots, kept, dot) {
+        if keepers[kept] == kept and dot != kept and merge_distance.spans_between(dots, kept, dot) {
           keepers[dot] is not none and keepers[dot] != dot
         }
       }
@@ -107,14 +107,14 @@ spec fn are_sound(keepers: [Int?], dots: [Point], reach: Reach) -> Bool {
 }
 
 // Returns the nearest kept dot to each dot. One that's kept is its own keeper.
-fn find_keepers(dots: [Point], is_pinned: [Bool], reach: Reach) -> List<Int?> {
+fn find_keepers(dots: [Point], is_pinned: [Bool], merge_distance: DistanceLimit) -> List<Int?> {
   proved require geometry.are_finite(dots), is_pinned.size == dots.size
 
-  claim are_sound(result, dots, reach)
+  claim are_sound(result, dots, merge_distance)
   claim every dot in 0..dots.size {
     if is_pinned[dot] and result[dot] != dot {
       any kept in 0..dots.size {
-        result[kept] == kept and is_pinned[kept] and reach.spans_between(dots, kept, dot)
+        result[kept] == kept and is_pinned[kept] and merge_distance.spans_between(dots, kept, dot)
       }
     }
   }
@@ -122,7 +122,7 @@ fn find_keepers(dots: [Point], is_pinned: [Bool], reach: Reach) -> List<Int?> {
   tree = PointTree(dots, _ => true)
 
   // The sort is stable, so equal crowds stay in order of position.
-  crowds = tree.crowds(reach)
+  crowds = tree.crowds(merge_distance)
   var order = List.filled_by(dots.size, dot => dot)
   order.sort_by_int(dot => -crowds[dot])
 
@@ -132,7 +132,7 @@ fn find_keepers(dots: [Point], is_pinned: [Bool], reach: Reach) -> List<Int?> {
   // The pinned dots go first, so that only another pinned one can merge them.
   for done, dot in order {
     // So far only pinned dots are kept, and each one that has had its turn has a keeper.
-    invariant are_sound(keepers, dots, reach)
+    invariant are_sound(keepers, dots, merge_distance)
     invariant every each in 0..dots.size {
       if keepers[each] == each { is_pinned[each] }
     }
@@ -142,7 +142,7 @@ fn find_keepers(dots: [Point], is_pinned: [Bool], reach: Reach) -> List<Int?> {
     }
 
     if is_pinned[dot] and keepers[dot] is none {
-      keep(dot, tree.close_to(dots, dot, reach), edit keepers, dots, reach)
+      keep(dot, tree.close_to(dots, dot, merge_distance), edit keepers, dots, merge_distance)
     }
   }
 
@@ -152,7 +152,7 @@ fn find_keepers(dots: [Point], is_pinned: [Bool], reach: Reach) -> List<Int?> {
   }
 
   for dot in order {
-    invariant are_sound(keepers, dots, reach)
+    invariant are_sound(keepers, dots, merge_distance)
 
     // The pinned dots that were kept stay that way.
     invariant every each in 0..dots.size {
@@ -160,7 +160,7 @@ fn find_keepers(dots: [Point], is_pinned: [Bool], reach: Reach) -> List<Int?> {
     }
 
     if keepers[dot] is none {
-      keep(dot, tree.close_to(dots, dot, reach), edit keepers, dots, reach)
+      keep(dot, tree.close_to(dots, dot, merge_distance), edit keepers, dots, merge_distance)
     }
   }
 
@@ -168,15 +168,21 @@ fn find_keepers(dots: [Point], is_pinned: [Bool], reach: Reach) -> List<Int?> {
 }
 
 // Keeps `dot`, and makes it the keeper of each dot that's `close` to it and has no nearer one.
-fn keep(dot: Int, close: [Int], edit keepers: [Int?], dots: [Point], reach: Reach) {
-  proved require geometry.are_finite(dots), are_sound(keepers, dots, reach)
+fn keep(
+  dot: Int,
+  close: [Int],
+  edit keepers: [Int?],
+  dots: [Point],
+  merge_distance: DistanceLimit,
+) {
+  proved require geometry.are_finite(dots), are_sound(keepers, dots, merge_distance)
   proved require 0 <= dot < dots.size, keepers[dot] is none
-  proved require every other in close { reach.spans_between(dots, dot, other) }
+  proved require every other in close { merge_distance.spans_between(dots, dot, other) }
   proved require every other in 0..dots.size {
-    if reach.spans_between(dots, dot, other) { close.has(other) }
+    if merge_distance.spans_between(dots, dot, other) { close.has(other) }
   }
 
-  claim are_sound(keepers, dots, reach)
+  claim are_sound(keepers, dots, merge_distance)
   claim every each in 0..dots.size {
     (keepers[each] == each) == (each == dot or (old keepers)[each] == each)
   }
@@ -187,7 +193,7 @@ fn keep(dot: Int, close: [Int], edit keepers: [Int?], dots: [Point], reach: Reac
 
   prove every other in close { keepers[other] != other } by {
     // A kept dot that's close to this one would have merged it.
-    closeness_is_mutual(reach, dots[dot], dots[other])
+    spans_either_way(merge_distance, dots[dot], dots[other])
   }
 
   for done, other in close {

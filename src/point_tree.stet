@@ -44,15 +44,15 @@ fn PointTree.point_at(self, slot: Int) -> Point { @boxes.entries[slot].bounds.lo
 type Nearest { from: Point, distance: F64, ids: List<Int> = [] }
 
 // Returns the nearest entry that `accepts` takes, and any that tie with it, in order of their ids.
-// It looks no farther than `reach`, and passes over what's outside the cone, if there is one.
+// It looks up to `farthest` away, and passes over what's outside the cone, if there is one.
 pub fn PointTree.nearest(
   self,
   from: Point,
-  reach: F64,
+  farthest: F64,
   cone: Cone?,
   accepts: fn(Int) -> Bool,
 ) -> List<Int> {
-  var nearest = Nearest { from, distance: reach }
+  var nearest = Nearest { from, distance: farthest }
   if not @boxes.nodes.is_empty() { @search_under(0, edit nearest, cone, accepts) }
   nearest.ids.sort()
   nearest.ids
@@ -100,47 +100,53 @@ fn PointTree.is_outside(self, index: Int, cone: Cone) -> Bool {
   not (cone.may_meet(@boxes.nodes[index].bounds) and cone.may_meet_strip(@strips[index]))
 }
 
-// Returns the ids of the points that are close to points[id], in no particular order.
-pub fn PointTree.close_to(self, points: [Point], id: Int, reach: Reach) -> List<Int> {
+// Returns the ids of the points that are within the limit of points[id], in no particular order.
+pub fn PointTree.close_to(self, points: [Point], id: Int, limit: DistanceLimit) -> List<Int> {
   proved require geometry.are_finite(points), @holds_just(points), 0 <= id < points.size
 
-  claim every other in result { reach.spans_between(points, id, other) }
+  claim every other in result { limit.spans_between(points, id, other) }
   claim every other in 0..points.size {
-    if reach.spans_between(points, id, other) { result.has(other) }
+    if limit.spans_between(points, id, other) { result.has(other) }
   }
 
   var ids = List<Int>()
-  @gather_under(0, points[id], reach, edit ids)
+  @gather_under(0, points[id], limit, edit ids)
   ids
 }
 
-fn PointTree.gather_under(self, index: Int, from: Point, reach: Reach, edit ids: List<Int>) {
+fn PointTree.gather_under(
+  self,
+  index: Int,
+  from: Point,
+  limit: DistanceLimit,
+  edit ids: List<Int>,
+) {
   proved require from.is_finite()
 
   claim every id in old ids { ids.has(id) }
   claim every id in ids {
     (old ids).has(id) or any slot in 0..@boxes.entries.size {
-      @boxes.entries[slot].id == id and reach.spans(from, @point_at(slot))
+      @boxes.entries[slot].id == id and limit.spans(from, @point_at(slot))
     }
   }
 
   claim every slot in @boxes.nodes[index].start..@boxes.nodes[index].end {
-    if @point_at(slot).is_finite() and reach.spans(from, @point_at(slot)) {
+    if @point_at(slot).is_finite() and limit.spans(from, @point_at(slot)) {
       ids.has(@boxes.entries[slot].id)
     }
   }
 
   node = @boxes.nodes[index]
-  if not reach.may_span(from, node.bounds) { return }
+  if not limit.may_span(from, node.bounds) { return }
   if node.is_leaf() {
     for slot in node.start..node.end {
-      if reach.spans(from, @point_at(slot)) { ids.push(@boxes.entries[slot].id) }
+      if limit.spans(from, @point_at(slot)) { ids.push(@boxes.entries[slot].id) }
     }
 
     return
   }
 
   // allow(may-not-terminate): the tree is balanced, so it's under 64 levels deep.
-  @gather_under(index + 1, from, reach, edit ids)
-  @gather_under(node.second_child, from, reach, edit ids)
+  @gather_under(index + 1, from, limit, edit ids)
+  @gather_under(node.second_child, from, limit, edit ids)
 }

@@ -10,7 +10,7 @@ import ../dots {
 import ./geometry
 import ./proofs/comparison
 import ./merging
-import ./reach { Reach, canonical_keeps_closeness }
+import ./distance_limit { DistanceLimit, canonical_keeps_span }
 import ./tracing { Step, count_in }
 
 pub fn rename(curves: Curves<Int>, names: [Int]) -> Curves<Int> {

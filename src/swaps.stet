@@ -5,11 +5,11 @@ import ./bounds { Cone }
 import ./box_tree { BoxTree }
 import ./geometry
 import ./links { Links, Pair }
-import ./reach { Reach }
+import ./distance_limit { DistanceLimit }
 
 // A dot where a curve turns, with the dots that it's linked to and their bearings from it. A new
-// link may be as long as the greater `reach` of its two ends.
-data Bend { dot: Int, before: Int, after: Int, to_before: F64, to_after: F64, reach: F64 }
+// link may be as long as the greater `longest_new` of its two ends.
+data Bend { dot: Int, before: Int, after: Int, to_before: F64, to_after: F64, longest_new: F64 }
 
 fn Bend.turn(self) -> F64 { geometry.turn_between(@to_before, @to_after) }
 
@@ -23,7 +23,7 @@ fn bend_at(links: Links, dot: Int) -> Bend? {
     after,
     to_before: links.bearing(dot, before),
     to_after: links.bearing(dot, after),
-    reach: min(2.0 * longest, links.limits.longest_link()),
+    longest_new: min(2.0 * longest, links.limits.longest_link()),
   }
 
   if bend.turn() > 0.0 { bend } else { none }
@@ -62,15 +62,15 @@ type Search { links: read Links, bends: [Bend?], tree: BoxTree }
 
 fn Search.bend(self, dot: Int) -> Bend { @bends[dot] else panic("the tree holds only bends") }
 
-// Visits the bends in this one's reach that a new link might join it to, straightening both. So
-// each new link is found from its end that has the greater reach.
+// Visits the bends that a new link might join this one to, straightening both. It only looks as far
+// as this one's `longest_new`, so each new link is found from the end where that's greater.
 fn Search.visit_rivals(self, bend: Bend, visit: fn(Bend)) {
   at = @links.dots[bend.dot]
-  reach = Reach { distance: bend.reach }
+  limit = DistanceLimit { most: bend.longest_new }
   onward = Cone(@links.dots[bend.before], at, bend.turn())
   backward = Cone(@links.dots[bend.after], at, bend.turn())
   @tree.visit(
-    bounds => reach.may_span(at, bounds) and (onward.may_meet(bounds) or backward.may_meet(bounds)),
+    bounds => limit.may_span(at, bounds) and (onward.may_meet(bounds) or backward.may_meet(bounds)),
     dot => {
       if dot == bend.dot or dot == bend.before or dot == bend.after { return }
       (rival, bearing) = (@bend(dot), @links.bearing(dot, bend.dot))
@@ -94,7 +94,7 @@ fn Search.is_doubtful(self, a: Int, b: Int, c: Int, d: Int) -> Bool {
 // Whether a link from a to c would be short enough, and straighter than ab at a and than cd at c.
 fn Search.would_do(self, a: Int, b: Int, c: Int, d: Int) -> Bool {
   (some(first), some(second)) = (@bends[a], @bends[c]) else return false
-  @links.length(Pair(a, c)) <= max(first.reach, second.reach)
+  @links.length(Pair(a, c)) <= max(first.longest_new, second.longest_new)
     and first.prefers(b, @links.bearing(a, c))
     and second.prefers(d, @links.bearing(c, a))
 }

@@ -21,8 +21,8 @@ fn Step.new(from: Point, to: Point) -> Step {
 
 fn Step.along(self, other: Step) -> big.Integer { @x.mul(other.x).add(@y.mul(other.y)) }
 
-pub fn is_within(a: Point, b: Point, reach: F64) -> Bool {
-  Step(a, b).along(Step(a, b)).compare(whole(reach).pow(2)) <= 0
+pub fn is_within(a: Point, b: Point, distance: F64) -> Bool {
+  Step(a, b).along(Step(a, b)).compare(whole(distance).pow(2)) <= 0
 }
 
 pub fn signed_area(a: Point, b: Point, c: Point) -> big.Integer {

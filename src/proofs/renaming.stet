@@ -172,15 +172,21 @@ spec fn step_named(names: [Int], step: Step) -> Step {
   Step { from: dot_named(names, step.from), to: dot_named(names, step.to) }
 }
 
-proof fn closeness_is_kept(positions: [Point], dots: [Point], names: [Int], reach: Reach) {
+proof fn closeness_is_kept(
+  positions: [Point],
+  dots: [Point],
+  names: [Int],
+  merge_distance: DistanceLimit,
+) {
   require are_names(names, dots, positions), geometry.are_finite(positions)
 
   claim every a in 0..dots.size {
     every b in 0..dots.size {
-      reach.spans_between(dots, a, b) == reach.spans_between(positions, names[a], names[b])
+      merge_distance.spans_between(dots, a, b)
+        == merge_distance.spans_between(positions, names[a], names[b])
     }
   } by {
-    canonical_keeps_closeness(reach, positions[names[a]], positions[names[b]])
+    canonical_keeps_span(merge_distance, positions[names[a]], positions[names[b]])
   }
 }
 
@@ -199,7 +205,7 @@ pub proof fn thinning_is_kept(
   claim is_thinned(named, positions, limits)
 
   counts_are_kept(named, curves, names)
-  closeness_is_kept(positions, dots, names, Reach { distance: limits.merge_distance })
+  closeness_is_kept(positions, dots, names, DistanceLimit { most: limits.merge_distance })
 }
 
 pub proof fn pinned_are_kept(
@@ -221,7 +227,7 @@ pub proof fn pinned_are_kept(
   claim keeps_pinned(named, positions, is_name_pinned, limits)
 
   counts_are_kept(named, curves, names)
-  closeness_is_kept(positions, dots, names, Reach { distance: limits.merge_distance })
+  closeness_is_kept(positions, dots, names, DistanceLimit { most: limits.merge_distance })
 
   prove every dot in 0..dots.size { times_placed(named, names[dot]) == times_placed(curves, dot) }
 }

@@ -1,29 +1,29 @@
-// Lemmas about which points are close, given how floats round.
+// Lemmas about which points a limit spans, given how floats round.
 
-part of reach
+part of distance_limit
 
-pub proof fn closeness_is_mutual(reach: Reach, a: Point, b: Point) {
+pub proof fn spans_either_way(limit: DistanceLimit, a: Point, b: Point) {
   require a.is_finite(), b.is_finite()
 
-  claim reach.spans(a, b) == reach.spans(b, a)
+  claim limit.spans(a, b) == limit.spans(b, a)
 
   prove identical(difference(a.x, b.x), difference(b.x, a.x))
   prove identical(difference(a.y, b.y), difference(b.y, a.y))
 }
 
-pub proof fn canonical_keeps_closeness(reach: Reach, a: Point, b: Point) {
+pub proof fn canonical_keeps_span(limit: DistanceLimit, a: Point, b: Point) {
   require a.is_finite(), b.is_finite()
 
-  claim reach.spans(a.canonical(), b.canonical()) == reach.spans(a, b)
+  claim limit.spans(a.canonical(), b.canonical()) == limit.spans(a, b)
 
   prove identical(difference(a.canonical().x, b.canonical().x), difference(a.x, b.x))
   prove identical(difference(a.canonical().y, b.canonical().y), difference(a.y, b.y))
 }
 
-pub proof fn zero_spans_no_gap(reach: Reach, a: Point, b: Point) {
-  require reach.distance == 0.0, a.is_finite(), b.is_finite(), a != b
+pub proof fn zero_spans_no_gap(limit: DistanceLimit, a: Point, b: Point) {
+  require limit.most == 0.0, a.is_finite(), b.is_finite(), a != b
 
-  claim not reach.spans(a, b)
+  claim not limit.spans(a, b)
 }
 
 // No number in a range is nearer than the range's end.
