@@ -172,7 +172,7 @@ pub fn join_indexes(positions: [Point], limits: Limits, pins: [Point] = []) -> C
   proof renaming.limits_are_kept(named, positions, by_dot, found.dots, found.firsts, limits)
   proof renaming.no_crossing_is_made(named, positions, by_dot, found.dots, found.firsts)
   prove are_at_same_places(by_dot, found.dots, named, positions)
-  proof renaming.thinning_is_kept(named, positions, by_dot, found.dots, found.firsts, limits)
+  proof renaming.merging_is_kept(named, positions, by_dot, found.dots, found.firsts, limits)
   proof renaming.pinned_are_kept(
     named, positions, is_at_pin, by_dot, found.dots, is_pinned, found.firsts, limits,
   )
@@ -190,13 +190,13 @@ fn merge_and_connect(dots: [Point], is_pinned: [Bool], limits: Limits) -> Curves
   claim is_thinned(result, dots, limits) and keeps_pinned(result, dots, is_pinned, limits)
   claim if limits.merge_distance == 0.0 { result.merged.is_empty() }
 
-  thinned = merging.thin(dots, is_pinned, DistanceLimit { most: limits.merge_distance })
-  kept = thinned.kept.map(dot => dots[dot])
+  outcome = merging.merge(dots, is_pinned, DistanceLimit { most: limits.merge_distance })
+  kept = outcome.kept.map(dot => dots[dot])
   by_kept = connect(kept, limits)
-  named = renaming.rename(by_kept, thinned.kept)
-  proof renaming.limits_are_kept(named, dots, by_kept, kept, thinned.kept, limits)
-  proof renaming.no_crossing_is_made(named, dots, by_kept, kept, thinned.kept)
-  Curves { ..named, merged: thinned.merged }
+  named = renaming.rename(by_kept, outcome.kept)
+  proof renaming.limits_are_kept(named, dots, by_kept, kept, outcome.kept, limits)
+  proof renaming.no_crossing_is_made(named, dots, by_kept, kept, outcome.kept)
+  Curves { ..named, merged: outcome.merged }
 }
 
 // Returns the curves through `dots`, which are distinct and in order, by their indexes in that
@@ -267,7 +267,8 @@ pub spec fn has_no_crossing(curves: Curves<Int>, positions: [Point]) -> Bool {
 }
 
 // Whether each merged point is close to its keeper, which is on a curve or is a stray, and no two
-// points that are placed like that are close to each other.
+// points that are placed like that are close to each other. This is the merging's rule, and it
+// isn't named for that only because callers' proofs use this name.
 pub spec fn is_thinned(curves: Curves<Int>, positions: [Point], limits: Limits) -> Bool {
   merge_distance = DistanceLimit { most: limits.merge_distance }
   (every each in curves.merged {

@@ -5,7 +5,7 @@ import ./geometry { Point }
 // `max_gap` is the longest that a link may be, in the units of the points, and may be infinite.
 // `max_turn_degrees` is how far a curve may bend at one point: 0 keeps it straight, 90 allows a
 // square corner, and 180 allows any. Points that are within `merge_distance` of each other are
-// thinned out before any are linked. It has to be finite, and 0 merges none.
+// merged before any are linked. It has to be finite, and 0 merges none.
 pub data Limits { max_gap: F64, max_turn_degrees: F64 = 60.0, merge_distance: F64 = 0.0 }
 
 // The gap limit, but finite. If a distance overflows, so may the differences that its bearing comes

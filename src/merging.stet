@@ -1,4 +1,5 @@
-// Thins out dots that lie close together, by keeping some and merging the rest into those.
+// Of dots that lie close together, keeps some and merges the rest into those. Two dots are close if
+// they're at most the merge distance apart.
 
 import ./box_tree { PointTree }
 import ./distinct
@@ -17,10 +18,10 @@ pub spec fn count_among(merged: [Merged<Int>], dot: Int) -> Int {
 }
 
 // Both lists name dots by their indexes, and are in order.
-pub data Thinned { kept: List<Int> = [], merged: List<Merged<Int>> = [] }
+pub data Outcome { kept: List<Int> = [], merged: List<Merged<Int>> = [] }
 
 // The dots have to be distinct and in order of position, which is the order that breaks ties.
-pub fn thin(dots: [Point], is_pinned: [Bool], merge_distance: DistanceLimit) -> Thinned {
+pub fn merge(dots: [Point], is_pinned: [Bool], merge_distance: DistanceLimit) -> Outcome {
   proved require geometry.are_finite(dots), distinct.is_rising(dots), is_pinned.size == dots.size
 
   claim every dot: Int {
@@ -58,35 +59,35 @@ pub fn thin(dots: [Point], is_pinned: [Bool], merge_distance: DistanceLimit) -> 
       zero_spans_no_gap(merge_distance, dots[a], dots[b])
     }
 
-    return Thinned { kept: List.filled_by(dots.size, dot => dot) }
+    return Outcome { kept: List.filled_by(dots.size, dot => dot) }
   }
 
   keepers = find_keepers(dots, is_pinned, merge_distance)
-  var thinned = Thinned {}
+  var outcome = Outcome {}
   for dot, found in keepers {
     invariant every each: Int {
-      thinned.kept.count_of(each) + count_among(thinned.merged, each) == Int(0 <= each < dot)
+      outcome.kept.count_of(each) + count_among(outcome.merged, each) == Int(0 <= each < dot)
     }
 
-    invariant every each in thinned.kept { 0 <= each < dot and keepers[each] == each }
+    invariant every each in outcome.kept { 0 <= each < dot and keepers[each] == each }
 
-    invariant every each in thinned.merged {
+    invariant every each in outcome.merged {
       0 <= each.point < dot and keepers[each.point] == each.keeper and each.keeper != each.point
     }
 
     keeper = found else panic("each dot has had its turn")
     if keeper == dot {
-      thinned.kept.push(dot)
+      outcome.kept.push(dot)
     } else {
-      thinned.merged.push(Merged { point: dot, keeper })
+      outcome.merged.push(Merged { point: dot, keeper })
     }
   }
 
   prove every dot in 0..dots.size {
-    if keepers[dot] == dot { thinned.kept.has(dot) }
+    if keepers[dot] == dot { outcome.kept.has(dot) }
   }
 
-  thinned
+  outcome
 }
 
 // Whether each dot that has a keeper is close to it, and all that's close to a kept dot is merged.

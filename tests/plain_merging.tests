@@ -10,7 +10,7 @@ import ./results { join_points }
 
 data Plain { kept: List<Point>, merged: List<Merged<Point>> }
 
-fn thin_plainly(points: [Point], distance: F64, pins: [Point]) -> Plain {
+fn merge_plainly(points: [Point], distance: F64, pins: [Point]) -> Plain {
   distinct = distinct_of(points)
   ranked = distinct.sorted_by(point => {
     crowd = distinct.count(other => other != point and geometry.distance(point, other) <= distance)
@@ -45,11 +45,11 @@ fn expect_agreement(points: [Point], distance: F64) {
 
 // The curves have to be those that the plain version's kept points give alone.
 fn expect_agreement_with(points: [Point], distance: F64, pins: [Point]) {
-  thinned = thin_plainly(points, distance, pins)
+  plain = merge_plainly(points, distance, pins)
   limits = Limits { max_gap: 2.5 * distance }
-  alone = join_points(thinned.kept, limits)
+  alone = join_points(plain.kept, limits)
   curves = join_points(points, Limits { ..limits, merge_distance: distance }, pins)
-  expect Curves { ..curves, duplicates: [] } == Curves { ..alone, merged: thinned.merged }
+  expect Curves { ..curves, duplicates: [] } == Curves { ..alone, merged: plain.merged }
 }
 
 test "merging agrees with the plain version on a small grid" (cells: List<Cell>) {

@@ -190,7 +190,7 @@ proof fn closeness_is_kept(
   }
 }
 
-pub proof fn thinning_is_kept(
+pub proof fn merging_is_kept(
   named: Curves<Int>,
   positions: [Point],
   curves: Curves<Int>,
