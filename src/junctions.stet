@@ -6,8 +6,9 @@ import ./links { Conflict, Links, Pair }
 pub data Junction<T> { point: T, rivals: List<Rival<T>> }
 pub data Rival<T> { point: T, conflict: Conflict }
 
-// A doubtful link is marked at each end that can't take it. If both could, then it was refused for
-// crossing another, and it's marked at both. It may be given more than once.
+// A doubtful link is one that was refused, or that a swap would make, and it may be given more than
+// once. It's marked at each end that can't take it. If both could, then it was refused for crossing
+// another, and it's marked at both.
 pub fn find(links: Links, doubtful: [Pair]) -> List<Junction<Int>> {
   var marks = List<(Int, Rival<Int>)>()
   for pair in doubtful {

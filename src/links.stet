@@ -30,9 +30,10 @@ fn Neighbors.and_also(self, dot: Int) -> Neighbors {
   if self is :one(first) { :two(first, dot) } else { :one(dot) }
 }
 
-// Why a link wasn't made at a dot.
+// Why a junction isn't linked to a rival. That link was either proposed and refused, or is one that
+// a swap of two links' ends would make. A swap's conflict is always `branch`.
 pub type Conflict =
-  | branch      // The dot already has two links.
+  | branch      // The point already has two links.
   | sharp_turn  // The curve would turn too far there.
   | crossing    // The link would cross or touch another.
 

@@ -108,7 +108,7 @@ test "a pinned point that's merged has the nearest keeper, pinned or not" {
 
 type Joiner { join: fn([Point], Limits) -> Curves<Int> fails dots.InvalidInput }
 
-test "a caller from before there were pins can still store the function" {
+test "a caller can store `join_indexes` as a function that takes no pins" {
   joiner = Joiner { join: dots.join_indexes }
   expect joiner.join(stroke_to(1), Limits { max_gap: 1.0 }) == Curves { chains: [[0, 1]] }
 }
