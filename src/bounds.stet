@@ -1,7 +1,9 @@
 // Upright rectangles, and quick tests that let a search pass over all that's in one.
 
-import ./geometry { Point, Segment }
+import ./estimates
+import ./geometry { Point }
 import ./limits { turn_tolerance }
+import ./segments { Segment }
 import ./strips { Strip }
 
 // `low` has the least x and y, and `high` has the greatest.
@@ -55,7 +57,7 @@ pub fn Bounds.may_meet(self, segment: Segment) -> Bool {
   if max(start.y, end.y) < @low.y or @high.y < min(start.y, end.y) { return false }
 
   // A long, slanting segment misses most of its own rectangle, so try its line too.
-  geometry.rectangle_side(start, end, @low, @high) == 0
+  estimates.rectangle_side(start, end, @low, @high) == 0
 }
 
 // The region in which a path can go on from `apex` without turning too far. The three directions

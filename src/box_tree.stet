@@ -6,8 +6,8 @@ part crowds, point_tree
 
 import sorted
 import ./bounds { Bounds, Cone }
-import ./geometry { Point }
 import ./distance_limit { DistanceLimit }
+import ./geometry { Point }
 import ./strips { Strip }
 
 const leaf_size = 8

@@ -1,6 +1,6 @@
 import math { tau }
 import random
-import ./geometry { Segment }
+import ./segments { Segment }
 import /tests/pixel_geometry { Pixel, squared_distance }
 
 fn random_pixels(edit rng: random.Rng, count: Size) -> List<Pixel> {

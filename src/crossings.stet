@@ -2,7 +2,8 @@
 
 import ./bounds { Bounds }
 import ./box_tree { BoxTree }
-import ./geometry { Point, Segment }
+import ./geometry { Point }
+import ./segments { Segment }
 
 // Each dot has a rectangle in the tree, which grows to cover its links. `slots` says where each dot
 // is.

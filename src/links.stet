@@ -3,8 +3,9 @@
 part proofs/links
 
 import ./crossings { Crossings }
-import ./geometry { Point, Segment }
+import ./geometry { Point }
 import ./limits { Limits }
+import ./segments { Segment }
 
 pub type Neighbors = zero | one(Int) | two(Int, Int)
 

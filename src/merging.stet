@@ -2,9 +2,9 @@
 // they're at most the merge distance apart.
 
 import ./box_tree { PointTree }
+import ./distance_limit { DistanceLimit, spans_either_way, zero_spans_no_gap }
 import ./distinct
 import ./geometry { Point }
-import ./distance_limit { DistanceLimit, spans_either_way, zero_spans_no_gap }
 
 // A point that was left off the curves, and the nearest one that was kept.
 pub data Merged<T> { point: T, keeper: T }

@@ -7,10 +7,11 @@ import ../dots {
   Curves, Limits, Merged, Point, has_no_crossing, is_thinned, keeps_limits, keeps_pinned,
   times_listed, times_placed,
 }
-import ./geometry
-import ./proofs/comparison
-import ./merging
 import ./distance_limit { DistanceLimit, canonical_keeps_span }
+import ./geometry
+import ./merging
+import ./proofs/comparison
+import ./segments
 import ./tracing { Step, count_in }
 
 pub fn rename(curves: Curves<Int>, names: [Int]) -> Curves<Int> {

@@ -3,9 +3,10 @@
 
 import ./bounds { Cone }
 import ./box_tree { BoxTree }
+import ./distance_limit { DistanceLimit }
 import ./geometry
 import ./links { Links, Pair }
-import ./distance_limit { DistanceLimit }
+import ./segments
 
 // A dot where a curve turns, with the dots that it's linked to and their bearings from it. A new
 // link may be as long as the greater `longest_new` of its two ends.
@@ -88,7 +89,7 @@ fn Search.is_doubtful(self, a: Int, b: Int, c: Int, d: Int) -> Bool {
     and d != b
     and @would_do(a, b, c, d)
     and @would_do(b, a, d, c)
-    and geometry.cross_inside(dots[a], dots[c], dots[b], dots[d])
+    and segments.cross_inside(dots[a], dots[c], dots[b], dots[d])
 }
 
 // Whether a link from a to c would be short enough, and straighter than ab at a and than cd at c.

@@ -4,6 +4,7 @@ part proofs/tracing
 
 import ./geometry { Point }
 import ./links { Links, links_are_apart }
+import ./segments
 
 pub data Paths { chains: List<List<Int>> = [], loops: List<List<Int>> = [], strays: List<Int> = [] }
 
@@ -43,7 +44,7 @@ pub spec fn Step.is_within(self, points: [Point]) -> Bool {
 pub spec fn Step.avoids(self, other: Step, points: [Point]) -> Bool {
   if not (@is_within(points) and other.is_within(points)) { return false }
   if self == other or (@from == other.to and @to == other.from) { return true }
-  geometry.are_apart(points[@from], points[@to], points[other.from], points[other.to])
+  segments.are_apart(points[@from], points[@to], points[other.from], points[other.to])
 }
 
 // Whether every step of the paths is along a link.
@@ -140,7 +141,7 @@ fn next_unseen(links: Links, at: Int, is_seen: [Bool]) -> Int? {
     :two(a, b) if is_seen[b] => a
 
     // This is the earliest dot of a loop, so it's a convex corner, and turns as the loop does.
-    :two(a, b) => if geometry.side(links.dots[b], links.dots[at], links.dots[a]) > 0 {
+    :two(a, b) => if segments.side(links.dots[b], links.dots[at], links.dots[a]) > 0 {
       a
     } else {
       b

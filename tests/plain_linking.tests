@@ -6,9 +6,9 @@ import math { tau }
 import random
 import ./exact_geometry
 import ./pixel_geometry { Pixel }
-import ./scans { Scan }
 import ./points { distinct_of, turned }
 import ./results { links_of }
+import ./scans { Scan }
 
 const max_turns: List<F64> = [0.0, 20.0, 45.0, 60.0, 90.0, 150.0, 180.0]
 

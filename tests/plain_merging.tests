@@ -4,9 +4,9 @@ import dots { Curves, Limits, Merged, Point }
 import random
 import /src/geometry
 import ./pixel_geometry { Cell }
-import ./scans { Scan }
 import ./points { distinct_of, place }
 import ./results { join_points }
+import ./scans { Scan }
 
 data Plain { kept: List<Point>, merged: List<Merged<Point>> }
 

@@ -159,7 +159,7 @@ pub proof fn no_crossing_is_made(
     }
   } by {
     prove step_named(names, first).avoids(step_named(names, second), dots)
-    geometry.canonical_keeps_apart(
+    segments.canonical_keeps_apart(
       positions[first.from],
       positions[first.to],
       positions[second.from],
