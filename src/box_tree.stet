@@ -5,7 +5,8 @@
 part crowds, point_tree
 
 import sorted
-import ./bounds { Bounds, Cone }
+import ./bounds { Bounds }
+import ./cones { Cone }
 import ./distance_limit { DistanceLimit }
 import ./geometry { Point }
 import ./strips { Strip }

@@ -1,8 +1,8 @@
 // Each dot proposes links: to its nearest neighbor, and to the nearest on the opposite side.
 
 import ./agreement { Onward, Proposal, Rated }
-import ./bounds { Cone }
 import ./box_tree { PointTree }
+import ./cones { Cone }
 import ./limits { Limits }
 import ./links { Links, Pair }
 

@@ -1,8 +1,8 @@
 // Finds where two outlines may cross, though their curves turn aside. There the ends of two links
 // could swap partners, and give two new links that cross and are straighter at all four ends.
 
-import ./bounds { Cone }
 import ./box_tree { BoxTree }
+import ./cones { Cone }
 import ./distance_limit { DistanceLimit }
 import ./geometry
 import ./links { Links, Pair }
