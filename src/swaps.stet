@@ -36,30 +36,35 @@ fn Bend.prefers(self, partner: Int, bearing: F64) -> Bool {
   geometry.turn_between(back, bearing) < @turn()
 }
 
+// A link as it's seen from one of its two ends.
+data End { dot: Int, partner: Int }
+
+fn End.opposite(self) -> End { End { dot: @partner, partner: @dot } }
+
+fn Bend.ends(self) -> [End; 2] {
+  [End { dot: @dot, partner: @before }, End { dot: @dot, partner: @after }]
+}
+
 // Returns the new links of every such swap, some of them more than once.
 pub fn find(links: Links) -> List<Pair> {
   bends = List.filled_by(links.dots.size, dot => bend_at(links, dot))
   search = Search { links, bends, tree: BoxTree(links.dots, dot => bends[dot] is not none) }
+  search.new_links()
+}
+
+type Search { links: read Links, bends: [Bend?], tree: BoxTree }
+
+fn Search.new_links(self) -> List<Pair> {
   var pairs = List<Pair>()
 
   // In the tree's order, each search runs through much the same nodes as the last.
-  for entry in search.tree.entries {
-    bend = search.bend(entry.id)
-    search.visit_rivals(bend, rival => {
-      for partner in [bend.before, bend.after] {
-        for its_partner in [rival.before, rival.after] {
-          if search.is_doubtful(bend.dot, partner, rival.dot, its_partner) {
-            pairs.extend([Pair(bend.dot, rival.dot), Pair(partner, its_partner)])
-          }
-        }
-      }
-    })
+  for entry in @tree.entries {
+    bend = @bend(entry.id)
+    @visit_rivals(bend, rival => @try_swaps(bend, rival, edit pairs))
   }
 
   pairs
 }
-
-type Search { links: read Links, bends: [Bend?], tree: BoxTree }
 
 fn Search.bend(self, dot: Int) -> Bend { @bends[dot] else panic("the tree holds only bends") }
 
@@ -82,20 +87,38 @@ fn Search.visit_rivals(self, bend: Bend, visit: fn(Bend)) {
   )
 }
 
-// Whether the links ab and cd might have been ac and bd. The dot c isn't a or b.
-fn Search.is_doubtful(self, a: Int, b: Int, c: Int, d: Int) -> Bool {
-  dots = @links.dots
-  d != a
-    and d != b
-    and @would_do(a, b, c, d)
-    and @would_do(b, a, d, c)
-    and segments.cross_inside(dots[a], dots[c], dots[b], dots[d])
+// Adds both new links of each doubtful swap that would join these two bends.
+fn Search.try_swaps(self, bend: Bend, rival: Bend, edit pairs: List<Pair>) {
+  for ours in bend.ends() {
+    for theirs in rival.ends() {
+      if @is_doubtful(ours, theirs) {
+        pairs.extend([Pair(ours.dot, theirs.dot), Pair(ours.partner, theirs.partner)])
+      }
+    }
+  }
 }
 
-// Whether a link from a to c would be short enough, and straighter than ab at a and than cd at c.
-fn Search.would_do(self, a: Int, b: Int, c: Int, d: Int) -> Bool {
-  (some(first), some(second)) = (@bends[a], @bends[c]) else return false
-  @links.length(Pair(a, c)) <= max(first.longest_new, second.longest_new)
-    and first.prefers(b, @links.bearing(a, c))
-    and second.prefers(d, @links.bearing(c, a))
+// Whether the two dots might have been linked to each other, and their partners too. `theirs.dot`
+// mustn't be an end of our link.
+fn Search.is_doubtful(self, ours: End, theirs: End) -> Bool {
+  dots = @links.dots
+  theirs.partner != ours.dot
+    and theirs.partner != ours.partner
+    and @would_do(ours, theirs)
+    and @would_do(ours.opposite(), theirs.opposite())
+    and segments.cross_inside(
+      dots[ours.dot],
+      dots[theirs.dot],
+      dots[ours.partner],
+      dots[theirs.partner],
+    )
+}
+
+// Whether a link between the two dots would be short enough, and straighter at each of them than
+// the link to its partner is.
+fn Search.would_do(self, ours: End, theirs: End) -> Bool {
+  (some(our_bend), some(their_bend)) = (@bends[ours.dot], @bends[theirs.dot]) else return false
+  @links.length(Pair(ours.dot, theirs.dot)) <= max(our_bend.longest_new, their_bend.longest_new)
+    and our_bend.prefers(ours.partner, @links.bearing(ours.dot, theirs.dot))
+    and their_bend.prefers(theirs.partner, @links.bearing(theirs.dot, ours.dot))
 }
