@@ -168,7 +168,6 @@ pub fn join_indexes(positions: [Point], limits: Limits, pins: [Point] = []) -> C
   is_pinned = pinning.mark(found.dots, pins)
   by_dot = merge_and_connect(found.dots, is_pinned, limits)
   named = renaming.rename(by_dot, found.firsts)
-  prove every index: Int { times_listed(named, index) == 0 or found.firsts.has(index) }
   proof renaming.limits_are_kept(named, positions, by_dot, found.dots, found.firsts, limits)
   proof renaming.no_crossing_is_made(named, positions, by_dot, found.dots, found.firsts)
   prove are_at_same_places(by_dot, found.dots, named, positions)

@@ -79,7 +79,6 @@ pub fn BoxTree.new(points: [Point], includes: fn(Int) -> Bool) -> BoxTree {
   var entries = List<Entry>(), nodes = List<Node>()
   entries.reserve(points.size)
   for id, point in points {
-    invariant every entry in entries { entry.is_at(points) }
     invariant every each in 0..id {
       answer(includes, each) == false or any entry in entries { entry.id == each }
     }

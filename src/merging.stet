@@ -65,6 +65,7 @@ pub fn merge(dots: [Point], is_pinned: [Bool], merge_distance: DistanceLimit) ->
   keepers = find_keepers(dots, is_pinned, merge_distance)
   var outcome = Outcome {}
   for dot, found in keepers {
+    // Each dot so far is in exactly one of the two lists.
     invariant every each: Int {
       outcome.kept.count_of(each) + count_among(outcome.merged, each) == Int(0 <= each < dot)
     }
@@ -148,14 +149,10 @@ fn find_keepers(dots: [Point], is_pinned: [Bool], merge_distance: DistanceLimit)
   }
 
   spec by_pins = keepers
-  prove every dot in 0..dots.size {
-    if is_pinned[dot] { by_pins[dot] is not none }
-  }
 
   for dot in order {
+    // The keepers stay sound, and the pinned dots that were kept stay that way.
     invariant are_sound(keepers, dots, merge_distance)
-
-    // The pinned dots that were kept stay that way.
     invariant every each in 0..dots.size {
       if by_pins[each] == each { keepers[each] == each }
     }

@@ -22,6 +22,7 @@ proof fn counts_are_kept(named: Curves<Int>, curves: Curves<Int>, names: [Int]) 
     merging.count_among(named.merged, name)
       == merging.count_among(curves.merged, dot_named(names, name))
   } by {
+    // This goes by induction on the list, as the others do.
     merges_keep_count(named.merged, curves.merged, names, name)
   }
 }
