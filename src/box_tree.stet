@@ -72,6 +72,7 @@ pub fn BoxTree.new(points: [Point], includes: fn(Int) -> Bool) -> BoxTree {
   proved require geometry.are_finite(points)
 
   claim every entry in result.entries { entry.is_at(points) }
+  claim result.entries.all_distinct(entry => entry.id)
   claim every id in 0..points.size {
     answer(includes, id) == false or any entry in result.entries { entry.id == id }
   }
