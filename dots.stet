@@ -6,16 +6,16 @@ pub module
 
 part src/proofs/dots
 
+import ./src/distance_limit { DistanceLimit }
 import ./src/distinct
 import ./src/geometry
 import ./src/junctions
 import ./src/limits as curve_limits
 import ./src/linking
 import ./src/links
-import ./src/proofs/comparison
 import ./src/merging
 import ./src/pinning
-import ./src/distance_limit { DistanceLimit }
+import ./src/proofs/comparison
 import ./src/renaming
 import ./src/swaps
 import ./src/tracing { Step }
@@ -266,8 +266,8 @@ pub spec fn has_no_crossing(curves: Curves<Int>, positions: [Point]) -> Bool {
 }
 
 // Whether each merged point is close to its keeper, which is on a curve or is a stray, and no two
-// points that are placed like that are close to each other. This is the merging's rule, and it
-// isn't named for that only because callers' proofs use this name.
+// points that are placed like that are close to each other. This is the merging's rule. Callers'
+// proofs may use it, so its name can't change.
 pub spec fn is_thinned(curves: Curves<Int>, positions: [Point], limits: Limits) -> Bool {
   merge_distance = DistanceLimit { most: limits.merge_distance }
   (every each in curves.merged {
